@@ -1,0 +1,74 @@
+// The format of the files that analyzers drop. README.md has an example.
+import crc
+import time
+
+// Far more than any analyzer reports. The bound keeps the dose arithmetic exact.
+pub type Measure = Thousandths where 0 <= it <= 1_000_000
+pub type Thousandths = Decimal(3)
+
+// Only `parse` makes one, so every Reading came from a whole file with the right checksum.
+pub type Reading {
+  pub readonly taken_at: Moment,
+  pub readonly oxygen_ppb: Measure,
+  pub readonly residual_ppm: Measure,
+  pub readonly flow_m3h: Measure,
+}
+
+pub table Defect | message: LogLine {
+  half_written   | "it's half-written: it doesn't end with a checksum line"
+  wrong_checksum | "it fails its checksum"
+  wrong_lines    | "its lines aren't time, oxygen_ppb, residual_ppm and flow_m3h"
+  bad_time       | "its time isn't in RFC 3339 form"
+  bad_value      | "a value isn't a number from 0 to 1000000 with at most three decimals"
+}
+
+const checksum_label = "crc32="
+const checksum_digits = 8
+
+// Whether `file` is its first `size` bytes, and then one whole line that has their CRC-32.
+spec fn is_sealed_after(file: [u8], size: Int) -> Bool {
+  0 <= size <= file.size - 15
+    and file[size..size + 6] == "crc32="
+    and file[size + 6..size + 14].parse_digits(16) is some(stated)
+    and stated == crc.crc32_of(0, file[..size])
+    and (file[size + 14..] == "\n" or file[size + 14..] == "\r\n")
+}
+
+pub fn parse(file: [u8]) -> Reading {
+  claim if succeeds {
+    is_sealed_after(file, file.size - 15) or is_sealed_after(file, file.size - 16)
+  }
+
+  body = checked_body(file).utf8() else fail Defect.wrong_lines
+  [taken_at, oxygen, residual, flow] = body.lines() else fail Defect.wrong_lines
+  Reading {
+    taken_at: time.parse(value_of(taken_at, "time=")) else fail Defect.bad_time,
+    oxygen_ppb: parse_measure(value_of(oxygen, "oxygen_ppb=")),
+    residual_ppm: parse_measure(value_of(residual, "residual_ppm=")),
+    flow_m3h: parse_measure(value_of(flow, "flow_m3h=")),
+  }
+}
+
+// Returns all that comes before the checksum line, if the checksum is right.
+fn checked_body(file: [u8]) -> [u8] {
+  claim if succeeds {
+    is_sealed_after(file, result.size) and result == file[..result.size]
+  }
+
+  text = file.strip_suffix("\r\n") else file.strip_suffix("\n") else fail Defect.half_written
+  body_size = text.size - checksum_label.size - checksum_digits
+  if body_size < 0 { fail Defect.half_written }
+  digits = text[body_size..].strip_prefix(checksum_label) else fail Defect.half_written
+  stated = digits.parse_digits(16) else fail Defect.wrong_checksum
+
+  body = text[..body_size]
+  if stated != crc.crc32(0, body) { fail Defect.wrong_checksum }
+  body
+}
+
+fn value_of(line: Str, label: Str) -> Str { line.strip_prefix(label) else fail Defect.wrong_lines }
+
+fn parse_measure(text: Str) -> Measure {
+  number = Thousandths.read(text) else fail Defect.bad_value
+  Measure.of(number) else fail Defect.bad_value
+}
