@@ -1,0 +1,48 @@
+// The chemistry: the stroke rate that a reading calls for, before the pump's limits and the cap.
+import ./reading { Measure, Reading, Thousandths }
+
+// Strokes per minute.
+pub type Rate = Tenths where it >= 0
+pub type Tenths = Decimal(1)
+
+pub type Ratio = Thousandths where 0 < it <= 100
+pub type Gain = Thousandths where 0 <= it <= 10
+pub type StrokeMass = Thousandths where 0 < it <= 1_000_000
+
+pub data Dosing {
+  setpoint_ppm: Measure,
+  ratio: Ratio,           // The mass of sulfite that's fed for each unit mass of oxygen.
+  gain: Gain,             // The extra ppm in the feedwater for each ppm that the residual is low.
+  stroke_mg: StrokeMass,  // The sulfite that one stroke delivers.
+}
+
+const billion = 1_000_000_000
+
+// Returns the sulfite to add to each liter of feedwater, in billionths of a milligram. That's small
+// enough that nothing is rounded.
+fn Dosing.per_liter(self, sample: Reading) -> Int {
+  demand = @ratio.units * sample.oxygen_ppb.units
+  correction = @gain.units * (@setpoint_ppm.units - sample.residual_ppm.units) * 1000
+
+  // A high residual can cancel the demand, but a pump can't take sulfite back out.
+  max(demand + correction, 0)
+}
+
+pub fn Dosing.wanted_rate(self, sample: Reading) -> Rate {
+  claim never panics
+
+  // A thousandth of a cubic meter is a liter.
+  needed_hourly = i128(@per_liter(sample)) * sample.flow_m3h.units
+
+  // What a tenth of a stroke a minute delivers in an hour, which is six strokes.
+  tenth_hourly = 6 * @stroke_mg.units * (billion / 1000)
+  Tenths.units(Int((needed_hourly + tenth_hourly / 2) / tenth_hourly))
+}
+
+// More oxygen never calls for less sulfite, and a higher residual never calls for more.
+pub proof fn worse_water_never_gets_less(dosing: Dosing, better: Reading, worse: Reading) {
+  require worse.oxygen_ppb >= better.oxygen_ppb and worse.residual_ppm <= better.residual_ppm
+  require worse.flow_m3h == better.flow_m3h
+
+  claim dosing.wanted_rate(worse) >= dosing.wanted_rate(better)
+}
