@@ -1,0 +1,131 @@
+// Decides what the pump is told at each step. It uses no ports: its caller says what time it is.
+import ./dose { Dosing, Rate }
+import ./pump { Limits }
+import ./reading { Reading }
+
+pub data Settings { limits: Limits, dosing: Dosing, stale_after: Duration }
+
+// The time is on both clocks. Readings are dated by the wall clock, but the stale timeout runs on
+// the monotonic one, so that setting the clock can't put it off.
+pub data Now { wall: Moment, monotonic: MonotonicTime }
+
+// What the pump is told, and the time of the latest reading that has gone into it.
+pub data Command { strokes_per_minute: Rate, latest_reading: Moment? = none }
+
+pub type Controller {
+  pub readonly settings: Settings,
+  pub readonly command: Command,
+  // The newest reading that has arrived since the last step.
+  pub readonly waiting: Reading? = none,
+  pub readonly stale_at: MonotonicTime,
+}
+  claim @settings.limits.allows(@command.strokes_per_minute)
+  claim if @waiting is some(sample) { is_later(sample.taken_at, @command.latest_reading) }
+  claim every method {
+    @settings == old @settings
+      and @settings.limits.is_within_cap(
+        (old @command).strokes_per_minute,
+        @command.strokes_per_minute,
+      )
+  }
+
+// Why a reading that's intact isn't used.
+pub table Refusal | message: LogLine {
+  not_newer       | "it's no newer than a reading that was already taken"
+  expired         | "it's older than the stale timeout"
+  in_the_future   | "it's dated further ahead than the stale timeout"
+}
+
+pub type Cause = reading(sample: Reading, wanted: Rate) | stale
+
+// `target` is within the pump's limits. The step was capped if `to` falls short of it.
+pub data Step { cause: Cause, from: Rate, to: Rate, target: Rate }
+
+spec fn is_later(taken_at: Moment, than: Moment?) -> Bool {
+  if than is some(other) { taken_at > other } else { true }
+}
+
+pub fn Controller.new(settings: Settings, now: Now) -> Controller {
+  Controller {
+    settings,
+    command: Command { strokes_per_minute: settings.limits.safe_rate },
+    stale_at: now.monotonic + settings.stale_after,
+  }
+}
+
+fn Controller.refusal(self, sample: Reading, now: Moment) -> Refusal? {
+  newest = if @waiting is some(other) { other.taken_at } else { @command.latest_reading }
+  if newest is some(taken_at) and sample.taken_at <= taken_at { return :not_newer }
+  if now - sample.taken_at > @settings.stale_after { return :expired }
+  if sample.taken_at - now > @settings.stale_after { return :in_the_future }
+  none
+}
+
+// Keeps the reading for the next step, in place of any that was waiting, or fails with a Refusal.
+pub fn Controller.offer(edit self, sample: Reading, now: Now) {
+  claim succeeds
+    == (is_later(sample.taken_at, old @command.latest_reading)
+      and is_later(sample.taken_at, old @waiting?.taken_at)
+      and -@settings.stale_after <= now.wall - sample.taken_at <= @settings.stale_after)
+  claim if succeeds {
+    @waiting == sample and @stale_at == now.monotonic + @settings.stale_after
+  }
+
+  claim @command == old @command
+
+  // A refused reading doesn't even put off the stale timeout.
+  claim if fails { self == old self }
+
+  if @refusal(sample, now.wall) is some(reason) { fail reason }
+  @waiting = sample
+  @stale_at = now.monotonic + @settings.stale_after
+}
+
+pub fn Controller.is_stale(self, now: MonotonicTime) -> Bool { now >= @stale_at }
+
+// Moves the rate one step. Returns none if there's nothing to act on, and the command is unchanged.
+pub fn Controller.step(edit self, now: MonotonicTime) -> Step? {
+  spec limits = (old @settings).limits
+  spec was = old @command
+
+  // Once the readings are stale, every step gains a whole cap on the safe rate, or reaches it.
+  claim if now >= @stale_at {
+    pump.distance(@command.strokes_per_minute, limits.safe_rate)
+        == max(pump.distance(was.strokes_per_minute, limits.safe_rate) - limits.max_step.units, 0)
+      and @command.latest_reading == was.latest_reading
+  }
+
+  // Until then, only a reading moves the rate, and each does so once.
+  claim if now < @stale_at {
+    if old @waiting is some(sample) {
+      target = limits.nearest(@settings.dosing.wanted_rate(sample))
+      @command.strokes_per_minute == limits.step_toward(was.strokes_per_minute, target)
+        and @command.latest_reading == sample.taken_at
+    } else {
+      @command == was
+    }
+  }
+
+  claim @waiting is none and @stale_at == old @stale_at
+  claim (result is none) == (@command == was)
+
+  waiting = @waiting.take()
+  if @is_stale(now) {
+    if @command.strokes_per_minute == @settings.limits.safe_rate { return none }
+    return @move_toward(@settings.limits.safe_rate, :stale)
+  }
+
+  used = try waiting
+  wanted = @settings.dosing.wanted_rate(used)
+  @command.latest_reading = used.taken_at
+  @move_toward(@settings.limits.nearest(wanted), :reading(used, wanted))
+}
+
+fn Controller.move_toward(edit self, target: Rate, cause: Cause) -> Step {
+  proved require @settings.limits.allows(target)
+
+  from = @command.strokes_per_minute
+  to = @settings.limits.step_toward(from, target)
+  @command.strokes_per_minute = to
+  Step { cause, from, to, target }
+}

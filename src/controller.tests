@@ -1,0 +1,79 @@
+import ./reading { Measure }
+import ./samples
+
+// With these, a reading at 60 m³/h and the setpoint calls for one stroke a minute per ppb.
+const plant = Settings {
+  limits: Limits { min_rate: 5, max_rate: 120, safe_rate: 30, max_step: 10 },
+  dosing: Dosing { setpoint_ppm: 30, ratio: 10, gain: 0.5, stroke_mg: 10 },
+  stale_after: 5m,
+}
+
+fn at(elapsed: Duration) -> Now {
+  Now { wall: Moment.epoch() + 1000h + elapsed, monotonic: MonotonicTime.distant_past() + elapsed }
+}
+
+fn calling_for(rate: Measure, taken: Duration) -> Reading {
+  samples.sample(at(taken).wall, rate, 30, 60)
+}
+
+fn Controller.rate_after_step(edit self, elapsed: Duration) -> Rate {
+  _ = @step(at(elapsed).monotonic)
+  @command.strokes_per_minute
+}
+
+test "each reading makes one capped step" {
+  var controller = Controller.new(plant, at(0s))
+  controller.offer(calling_for(45, 1s), at(1s))
+  expect controller.step(at(5s).monotonic) is some(Step { from: 30, to: 40, target: 45, .. })
+  expect controller.step(at(10s).monotonic) is none
+
+  controller.offer(calling_for(45, 11s), at(11s))
+  expect controller.rate_after_step(15s) == 45
+}
+
+test "of a burst of readings, only the newest is used" {
+  var controller = Controller.new(plant, at(0s))
+  controller.offer(calling_for(100, 1s), at(4s))
+  controller.offer(calling_for(27, 3s), at(4s))
+  expect controller.offer(calling_for(100, 2s), at(4s)) fails :not_newer
+  expect controller.rate_after_step(5s) == 27
+}
+
+test "a reading as old as the latest one used is refused" {
+  var controller = Controller.new(plant, at(0s))
+  controller.offer(calling_for(33, 2s), at(2s))
+  expect controller.rate_after_step(5s) == 33
+  expect controller.offer(calling_for(100, each(1s, 2s)), at(6s)) fails :not_newer
+  expect controller.rate_after_step(10s) == 33
+}
+
+test "a reading with an implausible date is refused, and doesn't lock out the next" {
+  var controller = Controller.new(plant, at(0s))
+  expect controller.offer(calling_for(100, each(301s, 9000h)), at(0s)) fails :in_the_future
+  expect controller.offer(calling_for(100, each(-301s, -900h)), at(0s)) fails :expired
+  controller.offer(calling_for(33, each(-300s, 0s, 300s)), at(0s))
+  expect controller.rate_after_step(5s) == 33
+}
+
+test "without readings the rate goes back to the safe rate, until they return" {
+  var controller = Controller.new(plant, at(0s))
+  for i in 1..=3 {
+    controller.offer(calling_for(55, i * 1s), at(i * 1s))
+    _ = controller.step(at(i * 1s).monotonic)
+  }
+
+  expect controller.rate_after_step(302s) == 55
+  expect controller.rate_after_step(303s) == 45
+  expect controller.rate_after_step(304s) == 35
+  expect controller.rate_after_step(305s) == 30
+  expect controller.step(at(306s).monotonic) is none
+
+  controller.offer(calling_for(0, 307s), at(307s))
+  expect controller.rate_after_step(308s) == 20
+}
+
+test "a reading that waits out the stale timeout isn't used" {
+  var controller = Controller.new(plant, at(0s))
+  controller.offer(calling_for(100, 0s), at(0s))
+  expect controller.rate_after_step(5m) == 30
+}
