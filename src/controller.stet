@@ -1,4 +1,5 @@
 // Decides what the pump is told at each step. It uses no ports: its caller says what time it is.
+import ./command_file { Command }
 import ./dose { Dosing, Rate }
 import ./pump { Limits }
 import ./reading { Reading }
@@ -8,9 +9,6 @@ pub data Settings { limits: Limits, dosing: Dosing, stale_after: Duration }
 // The time is on both clocks. Readings are dated by the wall clock, but the stale timeout runs on
 // the monotonic one, so that setting the clock can't put it off.
 pub data Now { wall: Moment, monotonic: MonotonicTime }
-
-// What the pump is told, and the time of the latest reading that has gone into it.
-pub data Command { strokes_per_minute: Rate, latest_reading: Moment? = none }
 
 pub type Controller {
   pub readonly settings: Settings,
@@ -45,11 +43,47 @@ spec fn is_later(taken_at: Moment, than: Moment?) -> Bool {
   if than is some(other) { taken_at > other } else { true }
 }
 
+// Starts a pump that has never been given a command.
 pub fn Controller.new(settings: Settings, now: Now) -> Controller {
+  claim result.settings == settings and result.waiting is none
+  claim result.command == Command { strokes_per_minute: settings.limits.safe_rate }
+
   Controller {
     settings,
     command: Command { strokes_per_minute: settings.limits.safe_rate },
     stale_at: now.monotonic + settings.stale_after,
+  }
+}
+
+// The limits have been changed, and no one step can bring the pump's rate within them.
+pub data OutOfReach { rate: Rate, step_needed: Rate }
+
+// Carries on from the command that an earlier run left.
+pub fn Controller.resume(settings: Settings, saved: Command, now: Now) -> Controller {
+  spec limits = settings.limits
+  claim succeeds
+    == limits.is_within_cap(saved.strokes_per_minute, limits.nearest(saved.strokes_per_minute))
+  claim if succeeds {
+    result.settings == settings
+      and result.command.strokes_per_minute == limits.nearest(saved.strokes_per_minute)
+      and result.command.latest_reading == saved.latest_reading
+      and result.waiting is none
+      and result.stale_at <= now.monotonic + settings.stale_after
+  }
+
+  rate = settings.limits.nearest(saved.strokes_per_minute)
+  step_needed = (rate - saved.strokes_per_minute).abs()
+  if step_needed > settings.limits.max_step {
+    fail OutOfReach { rate: saved.strokes_per_minute, step_needed }
+  }
+
+  // The timeout doesn't start over, or frequent restarts could keep it from ever running out. The
+  // latest reading may be dated ahead of the clock, which earns it no extra time.
+  age = if saved.latest_reading is some(taken_at) { max(now.wall - taken_at, 0s) } else { forever }
+  Controller {
+    settings,
+    command: Command { ..saved, strokes_per_minute: rate },
+    stale_at: now.monotonic + (settings.stale_after - age),
   }
 }
 

@@ -77,3 +77,31 @@ test "a reading that waits out the stale timeout isn't used" {
   controller.offer(calling_for(100, 0s), at(0s))
   expect controller.rate_after_step(5m) == 30
 }
+
+test "a restart keeps the rate, the order of readings and the stale timeout" {
+  saved = Command { strokes_per_minute: 80, latest_reading: at(0s).wall }
+  var controller = Controller.resume(plant, saved, at(4m))
+  expect controller.offer(calling_for(100, 0s), at(4m)) fails :not_newer
+  expect controller.rate_after_step(299s) == 80
+  expect controller.rate_after_step(300s) == 70
+}
+
+test "a clock that was set back doesn't put off the stale timeout" {
+  saved = Command { strokes_per_minute: 80, latest_reading: at(9000h).wall }
+  var controller = Controller.resume(plant, saved, at(0s))
+  expect controller.rate_after_step(5m) == 70
+}
+
+test "a rate with no reading behind it goes to the safe rate at once" {
+  var controller = Controller.resume(plant, Command { strokes_per_minute: 80 }, at(0s))
+  expect controller.rate_after_step(5s) == 70
+}
+
+test "new limits are taken up only if one step reaches them" {
+  near = Controller.resume(plant, Command { strokes_per_minute: 130 }, at(0s))
+  expect near.command.strokes_per_minute == 120
+  expect Controller.resume(plant, Command { strokes_per_minute: 130.1 }, at(0s)) fails OutOfReach {
+    rate: 130.1,
+    step_needed: 10.1,
+  }
+}

@@ -1,0 +1,25 @@
+// The file that the pump controller reads. It's also all that's remembered between runs, so one
+// atomic save keeps the rate and the reading behind it in step.
+import io
+import json { Json }
+import ./dose { Rate }
+
+// What the pump is told, and the time of the latest reading that has gone into it.
+pub data Command { strokes_per_minute: Rate, latest_reading: Moment? = none }
+pub Command is Json { is_saved = true }
+
+pub fn path_in(folder: Path) -> Path { "{folder}/command.json" }
+
+// Returns none if there's no such file. A damaged one is a failure, since the pump's rate is then
+// unknown, and so is the size of any step from it.
+pub fn load(folder: Path) -> Command? {
+  saved = io.read(path_in(folder)) catch io.Error { reason: :missing, .. } { return none }
+  json.decode_saved<Command>(saved)
+}
+
+pub fn save(folder: Path, command: Command) {
+  claim before io.save(_, contents, _) { json.try_decode<Command>(contents) == command }
+  claim if succeeds { io.save returned _ }
+
+  io.save(path_in(folder), json.encode(command))
+}

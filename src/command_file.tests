@@ -1,0 +1,27 @@
+import system { FakeDisk }
+import time
+
+with Fs, Disk, FileInfo, FileControl = FakeDisk.new()
+
+test "the file has the form that README.md gives" {
+  save(".", Command { strokes_per_minute: 40, latest_reading: time.parse("2027-01-07T08:00:00Z") })
+  expect io.read_text("command.json")
+    == `{"strokes_per_minute":40.0,"latest_reading":"2027-01-07T08:00:00.000Z"}`
+}
+
+// If a time lost its microseconds, the reading would look new again after a restart.
+test "a command is loaded exactly as it was saved" {
+  command = Command {
+    strokes_per_minute: 0.1,
+    latest_reading: each(none, time.parse("2027-01-07T08:00:00.123456Z")),
+  }
+
+  save(".", command)
+  expect load(".") == command
+}
+
+test "a missing file is told apart from a damaged one" {
+  expect load(".") is none
+  io.save("command.json", each("", "\{}", `{"strokes_per_minute":4`, `{"strokes_per_minute":-4}`))
+  expect load(".") fails json.Error { .. }
+}
