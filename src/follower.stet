@@ -1,0 +1,65 @@
+// The loop that steps the rate and sends it to the pump, until the task is canceled.
+import logging
+import tasks
+import ./command_file { Command }
+import ./controller { Controller, Now, Step }
+
+pub fn now() -> Now { Now { wall: Clock.now(), monotonic: Clock.monotonic() } }
+
+pub fn run(edit state: Controller, pump_folder: Path, step_every: Duration) {
+  var is_sent = send(pump_folder, state.command), was_stale = false
+  loop {
+    _ = tasks.sleep(step_every)
+    if tasks.is_canceled() { return }
+
+    time = Clock.monotonic()
+    log_staleness(was_stale, state.is_stale(time))
+    was_stale = state.is_stale(time)
+
+    // After a failed write, the pump may have either rate. Any further step could be two caps away
+    // from it, so the same command is sent until it gets through.
+    if is_sent { log_step(state.step(time) else continue) }
+    is_sent = send(pump_folder, state.command)
+  }
+}
+
+// Returns whether the command is sure to be in the file.
+fn send(pump_folder: Path, command: Command) -> Bool {
+  command_file.save(pump_folder, command) catch e {
+    if not tasks.is_canceled() {
+      logging.error("can't write the command", [("reason", "{e}")])
+    }
+
+    return false
+  }
+
+  true
+}
+
+fn log_staleness(was_stale: Bool, is_stale: Bool) {
+  if is_stale and not was_stale { logging.warn("readings are stale") }
+  if was_stale and not is_stale { logging.info("readings have resumed") }
+}
+
+fn log_step(step: Step) {
+  match step.cause {
+    :reading(sample, wanted) => logging.info("rate computed", [
+      ("reading", "{sample.taken_at}"),
+      ("oxygen_ppb", "{sample.oxygen_ppb}"),
+      ("residual_ppm", "{sample.residual_ppm}"),
+      ("flow_m3h", "{sample.flow_m3h}"),
+      ("wanted", "{wanted}"),
+      ("rate", "{step.to}"),
+    ])
+    :stale => logging.warn("moving to the safe rate", [("rate", "{step.to}")])
+  }
+
+  if step.to != step.target {
+    fields: List<(LogLine, LogLine)> = [
+      ("from", "{step.from}"),
+      ("to", "{step.to}"),
+      ("target", "{step.target}"),
+    ]
+    logging.warn("step capped", fields)
+  }
+}
