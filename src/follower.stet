@@ -2,14 +2,15 @@
 import logging
 import tasks
 import ./command_file { Command }
-import ./controller { Controller, Now, Step }
+import ./controller { Controller, Step }
+import ./drop_folder { DropFolder }
+import ./intake
 
-pub fn now() -> Now { Now { wall: Clock.now(), monotonic: Clock.monotonic() } }
-
-pub fn run(edit state: Controller, pump_folder: Path, step_every: Duration) {
+pub fn run(edit state: Controller, readings: Path, pump_folder: Path, step_every: Duration) {
+  var folder = DropFolder.new(readings)
   var is_sent = send(pump_folder, state.command), was_stale = false
   loop {
-    _ = tasks.sleep(step_every)
+    intake.collect(edit state, edit folder, step_every)
     if tasks.is_canceled() { return }
 
     time = Clock.monotonic()

@@ -7,11 +7,13 @@ import ./command_file
 import ./controller { Controller, OutOfReach, Settings }
 import ./dose { Dosing, Gain, Rate, Ratio, StrokeMass }
 import ./follower
+import ./intake
 import ./pump { Limits }
 import ./reading { Measure }
 
 // Sets a sulfite pump's stroke rate from analyzer readings. Rates are in strokes per minute.
 data Options {
+  readings: cli.File,          // the folder where analyzers drop readings
   pump: cli.File,              // the folder in which to write command.json
   setpoint: Measure,           // the sulfite residual to aim for
   stroke_mg: StrokeMass,       // the sulfite that one stroke delivers
@@ -29,6 +31,7 @@ data Options {
     0s < step_every < stale_after, "--step-every must be above 0s and below --stale-after"
 
 Options is cli.Cli {
+  readings as "--readings FOLDER"
   pump as "--pump FOLDER"
   setpoint as "--setpoint PPM"
   stroke_mg as "--stroke-mg MG"
@@ -50,7 +53,13 @@ fn Options.settings(self) -> Settings {
 fn refuse_to_start(reason: LogLine) -> u8 { io.report(1, "dose-follower: {reason}") }
 
 fn serve(options: Options) -> u8 {
+  readings = options.readings.path()
   pump_folder = options.pump.path()
+  if io.is_same_file(readings, pump_folder) {
+    return cli.report(
+      cli.invalid("dose-follower", "--readings and --pump must be different folders")
+    )
+  }
 
   // Two copies would each step from a rate of their own.
   _lock = io.lock("{pump_folder}/.lock", 0s) catch io.Error { reason: :busy, .. } {
@@ -62,19 +71,19 @@ fn serve(options: Options) -> u8 {
   }
 
   var state = if saved is some(command) {
-    Controller.resume(options.settings(), command, follower.now()) catch OutOfReach(e) {
+    Controller.resume(options.settings(), command, intake.now()) catch OutOfReach(e) {
       return refuse_to_start(
         "the pump is at {e.rate}, and reaching its limits takes a --max-step of {e.step_needed}"
       )
     }
   } else {
-    Controller.new(options.settings(), follower.now())
+    Controller.new(options.settings(), intake.now())
   }
 
   with Log = logging.JsonLogger.new() {
     logging.info("started", [("rate", "{state.command.strokes_per_minute}")])
     _ = sockets.until_signal([:int, :term, :hup], 5s, () => {
-      follower.run(edit state, pump_folder, options.step_every)
+      follower.run(edit state, readings, pump_folder, options.step_every)
     })
 
     logging.info("stopped")

@@ -1,16 +1,19 @@
 // These tests run the real main on a simulated machine.
+import io
 import json
+import tasks
+import ./samples
 import server/scenarios {
-  CommandResult, HostProcess, read_file, run_command, set_disk_fault, start_command, wait,
-  write_file,
+  main_host, CommandResult, HostProcess, read_file, run_command, set_disk_fault, start_command,
+  wait, write_file,
 }
 
 // With these, a reading at 60 m³/h and the setpoint calls for one stroke a minute per ppb.
-const plant = "--pump pump --setpoint 30 --ratio 10 --stroke-mg 10"
+const plant = "--readings drop --pump pump --setpoint 30 --ratio 10 --stroke-mg 10"
   + " --min-rate 5 --max-rate 120 --safe-rate 30 --max-step 10"
 
 fn at_plant(scene: fn()) {
-  scenarios.run(main, autostart: false, files: [("pump/.keep", "")], scene)
+  scenarios.run(main, autostart: false, files: [("drop/.keep", ""), ("pump/.keep", "")], scene)
 }
 
 // Starts the program, and waits a second so that the tests' waits end between its steps.
@@ -34,6 +37,12 @@ fn rate_after(time: Duration) -> Rate {
 fn leave_pump_at(rate: Rate) {
   write_file("pump/command.json", "\{\"strokes_per_minute\":{rate}}")
 }
+
+fn calling_for(rate: Measure, age: Duration = 0s) -> Text {
+  samples.file(Clock.now() - age, rate, 30, 60)
+}
+
+fn drop(name: Str, contents: Str) { write_file("drop/{name}", contents) }
 
 fn times_logged(process: HostProcess, text: Str) -> Int { process.stderr().count(text) }
 
@@ -106,6 +115,7 @@ test "it won't start from a damaged command" with scenarios {
 test "settings that can't work are refused" with scenarios {
   (good, bad) = each(
     ("--safe-rate 30", "--safe-rate 121"),
+    ("--pump pump", "--pump drop"),
     ("--min-rate 5", "--min-rate -1"),
     ("--max-step 10", "--max-step 0"),
     ("--stroke-mg 10", "--stroke-mg 0"),
@@ -116,5 +126,109 @@ test "settings that can't work are refused" with scenarios {
     result = run_command(plant.replace(good, bad))
     expect result.exit_code == 2 and result.stderr.contains(bad.cut(' ').0)
     expect read_file("pump/command.json") is none
+  })
+}
+
+test "readings move the rate, within the cap and the limits" with scenarios {
+  at_plant(() => {
+    process = start()
+    for (wanted, expected) in [(33, 33), (500, 43), (0, 33), (0, 23), (0, 13), (0, 5), (0, 5)] {
+      drop("latest", calling_for(Measure(wanted)))
+      expect rate_after(5s) == Rate(expected)
+    }
+
+    expect times_logged(process, "rate computed") == 7
+    expect times_logged(process, "step capped") == 4
+    expect times_logged(process, "reading skipped") == 0
+  })
+}
+
+test "analyzers that all report at once cause one step, on the newest reading" with scenarios {
+  at_plant(() => {
+    process = start()
+    files = [calling_for(100, 3s), calling_for(27, 1s), calling_for(100, 2s)]
+    simulate(only: [], () => { _ = tasks.map_index(3, i => drop("{i}", files[i])) })
+    expect rate_after(1m) == 27 and times_logged(process, "rate computed") == 1
+  })
+}
+
+table BadFile | reason: Str {
+  empty       | "half-written"
+  cut_off     | "half-written"
+  altered     | "fails its checksum"
+  older       | "no newer"
+  repeated    | "no newer"
+  next_year   | "further ahead"
+  huge        | "can't be read"
+}
+
+test "bad files are logged, and neither move the rate nor put off the timeout" with scenarios {
+  bad = each(BadFile.all)
+  at_plant(() => {
+    process = start()
+    good = calling_for(38)
+    older = calling_for(100, 1s)
+    drop("good", good)
+
+    for minute in 1..=4 {
+      expect rate_after(1m) == 38
+      drop("bad{minute}", match bad {
+        :empty => ""
+        :cut_off => calling_for(100).trim_end()
+        :altered => calling_for(100).replace("flow_m3h=60", "flow_m3h=61")
+        :older => older
+        :repeated => good
+        :next_year => calling_for(100, -9000h)
+        :huge => "x".repeat(5000)
+      })
+    }
+
+    expect [rate_after(55s), rate_after(10s)] == [38, 30]
+    expect times_logged(process, bad.reason) == 4 and times_logged(process, "rate computed") == 1
+
+    drop("good again", calling_for(35))
+    expect rate_after(5s) == 35 and times_logged(process, "readings have resumed") == 1
+  })
+}
+
+test "hidden files and subfolders are ignored" with scenarios {
+  at_plant(() => {
+    drop("archive/before", calling_for(100))
+    process = start()
+    drop(".partial", calling_for(100))
+    drop("archive/after", calling_for(100))
+    expect rate_after(10s) == 30 and times_logged(process, "skipped") == 0
+  })
+}
+
+test "a restart uses what landed meanwhile, and nothing twice" with scenarios {
+  at_plant(() => {
+    drop("yesterday", calling_for(0, 24h))
+    drop("first", calling_for(100))
+    first = start()
+    expect rate_after(5s) == 40
+    first.signal(:kill)
+
+    second = start()
+    expect rate_after(20s) == 40 and times_logged(second, `"count":"2"`) == 1
+    second.signal(:kill)
+
+    drop("second", calling_for(100))
+    _ = start()
+    expect rate_after(20s) == 50
+  })
+}
+
+test "while the drop folder is gone the rate goes safe, and its return is noticed" with scenarios {
+  at_plant(() => {
+    process = start()
+    drop("first", calling_for(38))
+    expect rate_after(5s) == 38
+
+    main_host().run_function(() => io.remove_tree("drop") catch e { panic("{e}") })
+    expect rate_after(6m) == 30 and times_logged(process, "can't watch for readings") == 1
+
+    drop("second", calling_for(35))
+    expect rate_after(10s) == 35
   })
 }

@@ -15,14 +15,14 @@ wait_for() {
 rate_is() { grep -qsF "\"strokes_per_minute\":$1" pump/command.json; }
 
 start() {
-  "$PROGRAM" --pump pump --setpoint 30 --ratio 10 --stroke-mg 10 \
+  "$PROGRAM" --readings drop --pump pump --setpoint 30 --ratio 10 --stroke-mg 10 \
     --min-rate 5 --max-rate 120 --safe-rate 30 --max-step 10 --step-every 50ms "$@" 2> log &
   follower=$!
-  wait_for grep -q started log
+  wait_for grep -q watching log
 }
 
 trap 'kill $follower 2> /dev/null || true' EXIT
-mkdir pump
+mkdir drop pump
 
 start
 wait_for rate_is 30.0

@@ -1,0 +1,64 @@
+// Offers each file that lands to the controller, and logs the ones that are skipped.
+import io
+import logging
+import tasks
+import ./controller { Controller, Now, Refusal }
+import ./drop_folder { Arrival, DropFolder }
+import ./reading { Defect }
+
+pub fn now() -> Now { Now { wall: Clock.now(), monotonic: Clock.monotonic() } }
+
+// Takes in readings for `duration`, or until the task is canceled.
+pub fn collect(edit state: Controller, edit folder: DropFolder, duration: Duration) {
+  // Taking readings in never changes the rate. Only the next step can.
+  claim state.command == old state.command and state.settings == old state.settings
+
+  found = folder.check_watch()
+  take_in(edit state, folder, found)
+
+  deadline = Clock.monotonic() + duration
+  while not tasks.is_canceled() {
+    time_left = deadline - Clock.monotonic()
+    if time_left <= 0s { return }
+    arrivals = folder.wait(time_left)
+    take_in(edit state, folder, arrivals)
+  }
+}
+
+fn take_in(edit state: Controller, folder: DropFolder, arrivals: [Arrival]) {
+  claim state.command == old state.command and state.settings == old state.settings
+
+  // A listing may have years of old readings, which get one line in the log between them.
+  var old_files = 0
+  for arrival in arrivals {
+    offer_file(edit state, folder, arrival.name) catch e {
+      if tasks.is_canceled() { return }
+      match e {
+        Refusal(:not_newer | :expired) if arrival.notice is :listed => old_files += 1
+        Refusal(refusal) => log_skipped(arrival.name, refusal.message)
+        Defect(defect) => log_skipped(arrival.name, defect.message)
+        io.Error { reason: :is_folder, .. } => {}
+        io.Error(failure) => log_skipped(arrival.name, "it can't be read: {failure.reason}")
+      }
+    }
+  }
+
+  if old_files > 0 {
+    logging.info("old readings skipped", [("count", "{old_files}")])
+  }
+}
+
+fn offer_file(edit state: Controller, folder: DropFolder, name: Str) {
+  sample = reading.parse(folder.read(name))
+  replaced = state.waiting?.taken_at
+  state.offer(sample, now())
+
+  logging.info("reading accepted", [("file", "{name}"), ("reading", "{sample.taken_at}")])
+  if replaced is some(taken_at) {
+    logging.info("reading replaced before its step", [("reading", "{taken_at}")])
+  }
+}
+
+fn log_skipped(name: Str, reason: LogLine) {
+  logging.warn("reading skipped", [("file", "{name}"), ("reason", reason)])
+}
