@@ -17,8 +17,11 @@ pub unique type DropFolder {
 
 unique type Watching { changes: TreeWatch, folder: io.Stat }
 
-// A file is `:listed` if it was already there when the whole folder was looked through.
-pub type Notice = listed | landed
+pub type Notice =
+  | listed   // It was already there when the whole folder was looked through.
+  | landed   // Its writer has closed it, or renamed it into place.
+  | changed  // It may still be open. But a link, or a file that's kept open, gets no other notice.
+
 pub data Arrival { name: Text, notice: Notice }
 
 pub fn DropFolder.new(path: Path) -> DropFolder { DropFolder { path } }
@@ -57,17 +60,19 @@ fn DropFolder.next_arrivals(edit self, time: Duration) -> List<Arrival> {
   }
 
   changes = tasks.limit_waits(time, () => watching.changes.next_skipping(is_ignored)) else return []
-  var names = Set<Text>()
+  var notices = Map<Text, Notice>()
   for change in changes {
+    name = system.decode_file_name(change.name)
     match change.kind {
-      :closed_after_write | :moved_here => names.add(system.decode_file_name(change.name))
+      :closed_after_write | :moved_here => notices[name] = :landed
+      :created | :written => notices[name] = :changed
       :events_lost => return @list()
       :watch_ended => fail io.error(@path, :missing)
-      :created | :written | :metadata_changed | :moved_away | :removed | :unreadable => {}
+      :metadata_changed | :moved_away | :removed | :unreadable => {}
     }
   }
 
-  names.map(name => Arrival { name, notice: :landed })
+  notices.map((name, notice) => Arrival { name, notice })
 }
 
 fn DropFolder.list(self) -> List<Arrival> {

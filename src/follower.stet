@@ -3,14 +3,13 @@ import logging
 import tasks
 import ./command_file { Command }
 import ./controller { Controller, Step }
-import ./drop_folder { DropFolder }
-import ./intake
+import ./intake { Intake }
 
 pub fn run(edit state: Controller, readings: Path, pump_folder: Path, step_every: Duration) {
-  var folder = DropFolder.new(readings)
+  var inbox = Intake.new(readings)
   var is_sent = send(pump_folder, state.command), was_stale = false
   loop {
-    intake.collect(edit state, edit folder, step_every)
+    inbox.collect(edit state, step_every)
     if tasks.is_canceled() { return }
 
     time = Clock.monotonic()

@@ -6,36 +6,46 @@ import ./controller { Controller, Now, Refusal }
 import ./drop_folder { Arrival, DropFolder }
 import ./reading { Defect }
 
+pub unique type Intake {
+  folder: DropFolder,
+  // The name and contents of the last file that was dealt with before its writer closed it, so that
+  // it isn't logged as a repeat when it is closed.
+  read_early: (Text, List<u8>)? = none,
+}
+
+pub fn Intake.new(folder: Path) -> Intake { Intake { folder: DropFolder.new(folder) } }
+
 pub fn now() -> Now { Now { wall: Clock.now(), monotonic: Clock.monotonic() } }
 
 // Takes in readings for `duration`, or until the task is canceled.
-pub fn collect(edit state: Controller, edit folder: DropFolder, duration: Duration) {
+pub fn Intake.collect(edit self, edit state: Controller, duration: Duration) {
   // Taking readings in never changes the rate. Only the next step can.
   claim state.command == old state.command and state.settings == old state.settings
 
-  found = folder.check_watch()
-  take_in(edit state, folder, found)
+  found = @folder.check_watch()
+  @take_in(edit state, found)
 
   deadline = Clock.monotonic() + duration
   while not tasks.is_canceled() {
     time_left = deadline - Clock.monotonic()
     if time_left <= 0s { return }
-    arrivals = folder.wait(time_left)
-    take_in(edit state, folder, arrivals)
+    arrivals = @folder.wait(time_left)
+    @take_in(edit state, arrivals)
   }
 }
 
-fn take_in(edit state: Controller, folder: DropFolder, arrivals: [Arrival]) {
+fn Intake.take_in(edit self, edit state: Controller, arrivals: [Arrival]) {
   claim state.command == old state.command and state.settings == old state.settings
 
   // A listing may have years of old readings, which get one line in the log between them.
   var old_files = 0
   for arrival in arrivals {
-    offer_file(edit state, folder, arrival.name) catch e {
+    @offer_file(edit state, arrival) catch e {
       if tasks.is_canceled() { return }
       match e {
         Refusal(:not_newer | :expired) if arrival.notice is :listed => old_files += 1
         Refusal(refusal) => log_skipped(arrival.name, refusal.message)
+        Defect(:half_written) if arrival.notice is :changed => {}  // The rest may be on its way.
         Defect(defect) => log_skipped(arrival.name, defect.message)
         io.Error { reason: :is_folder, .. } => {}
         io.Error(failure) => log_skipped(arrival.name, "it can't be read: {failure.reason}")
@@ -48,12 +58,20 @@ fn take_in(edit state: Controller, folder: DropFolder, arrivals: [Arrival]) {
   }
 }
 
-fn offer_file(edit state: Controller, folder: DropFolder, name: Str) {
-  sample = reading.parse(folder.read(name))
+fn Intake.offer_file(edit self, edit state: Controller, arrival: Arrival) {
+  contents = @folder.read(arrival.name)
+  sample = reading.parse(contents)
+  if arrival.notice is :changed {
+    @read_early = (arrival.name, contents)
+  } else if @read_early == (arrival.name, contents) {
+    @read_early = none
+    return
+  }
+
   replaced = state.waiting?.taken_at
   state.offer(sample, now())
 
-  logging.info("reading accepted", [("file", "{name}"), ("reading", "{sample.taken_at}")])
+  logging.info("reading accepted", [("file", "{arrival.name}"), ("reading", "{sample.taken_at}")])
   if replaced is some(taken_at) {
     logging.info("reading replaced before its step", [("reading", "{taken_at}")])
   }

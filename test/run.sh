@@ -14,11 +14,24 @@ wait_for() {
 
 rate_is() { grep -qsF "\"strokes_per_minute\":$1" pump/command.json; }
 
+logged() { grep -qF -- "$1" log; }
+
+# Prints a reading that's dated now, and calls for the given rate. zlib is the reference for its CRC.
+reading() {
+  python3 - "$1" <<'END'
+import datetime, sys, zlib
+now = datetime.datetime.now(datetime.timezone.utc).isoformat()
+body = f"time={now}\noxygen_ppb={sys.argv[1]}\nresidual_ppm=30\nflow_m3h=60\n"
+print(f"{body}crc32={zlib.crc32(body.encode()):08x}")
+END
+}
+
 start() {
+  : > log
   "$PROGRAM" --readings drop --pump pump --setpoint 30 --ratio 10 --stroke-mg 10 \
     --min-rate 5 --max-rate 120 --safe-rate 30 --max-step 10 --step-every 50ms "$@" 2> log &
   follower=$!
-  wait_for grep -q watching log
+  wait_for logged watching
 }
 
 trap 'kill $follower 2> /dev/null || true' EXIT
@@ -26,5 +39,53 @@ mkdir drop pump
 
 start
 wait_for rate_is 30.0
+
+echo "A file may be written in place, renamed in or linked in."
+reading 31 > drop/plain
+wait_for rate_is 31.0
+reading 32 > drop/.new; mv drop/.new drop/renamed
+wait_for rate_is 32.0
+reading 33 > drop/.new; ln drop/.new drop/linked; rm drop/.new
+wait_for rate_is 33.0
+
+echo "A slow writer's file is used once it's whole, even while it's still open."
+reading 34 > whole
+exec 3> drop/slow
+head -c 70 whole >&3
+sleep 0.3
+rate_is 33.0
+tail -c +71 whole >&3
+wait_for rate_is 34.0
+exec 3>&-
+sleep 0.2
+if logged '"slow","reason"'; then cat log; exit 1; fi
+
+echo "Files that aren't readings are skipped."
+reading 100 > whole
+head -c 70 whole > drop/abandoned
+ln -s ../whole drop/symlink
+mkfifo drop/pipe
+truncate -s 10G drop/huge
+echo junk > "drop/$(printf 'odd\n\377')"
+for name in abandoned symlink pipe huge odd; do wait_for logged "\"file\":\"$name"; done
+sleep 0.2
+rate_is 34.0
+
+echo "The folder may be removed, or moved aside."
+rm -r drop; mkdir drop
+reading 35 > drop/after-removal
+wait_for rate_is 35.0
+mv drop archive; mkdir drop
+reading 36 > drop/after-move
+wait_for rate_is 36.0
+
+echo "After a kill, it carries on from the same rate, and goes safe without readings."
+kill -KILL $follower
+wait $follower || test $? = 137
+start --stale-after 1s
+logged '"msg":"started","rate":"36.0"'
+wait_for rate_is 30.0
+if logged "rate computed"; then cat log; exit 1; fi
+
 kill -TERM $follower
 wait $follower
