@@ -6,9 +6,30 @@ import ./controller { Controller, Step }
 import ./intake { Intake }
 
 pub fn run(edit state: Controller, readings: Path, pump_folder: Path, step_every: Duration) {
+  spec limits = (old state).settings.limits
+
+  claim before send(_, next) { limits.allows(next.strokes_per_minute) }
+
+  // The first command is the one that it starts with. Each of the others is within the cap of the
+  // one before, and is the very same if that one may not have been written.
+  claim before send(_, next) {
+    if send called {
+      last send(_, previous) returned is_written
+        and limits.is_within_cap(previous.strokes_per_minute, next.strokes_per_minute)
+        and (is_written or next == previous)
+    } else {
+      next == (old state).command
+    }
+  }
+
   var inbox = Intake.new(readings)
   var is_sent = send(pump_folder, state.command), was_stale = false
   loop {
+    invariant state.settings.limits == limits
+    invariant last send(_, previous) returned is_written
+      and previous == state.command
+      and is_written == is_sent
+
     inbox.collect(edit state, step_every)
     if tasks.is_canceled() { return }
 
@@ -25,6 +46,9 @@ pub fn run(edit state: Controller, readings: Path, pump_folder: Path, step_every
 
 // Returns whether the command is sure to be in the file.
 fn send(pump_folder: Path, command: Command) -> Bool {
+  claim before command_file.save(_, saved) { saved == command }
+  claim if result { command_file.save returned _ }
+
   command_file.save(pump_folder, command) catch e {
     if not tasks.is_canceled() {
       logging.error("can't write the command", [("reason", "{e}")])

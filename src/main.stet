@@ -1,4 +1,6 @@
 // The command line, and all that's checked before the pump is given its first command.
+must only panic explicitly
+
 import cli
 import io
 import logging
@@ -10,6 +12,11 @@ import ./follower
 import ./intake
 import ./pump { Limits }
 import ./reading { Measure }
+
+// Nothing reaches the command file but the loop's commands, so the loop's claims cover them all.
+claim never uses files except [files.read, io.lock, command_file.save]
+claim never uses command_file.save except [follower.send]
+claim never uses follower.send except [follower.run]
 
 // Sets a sulfite pump's stroke rate from analyzer readings. Rates are in strokes per minute.
 data Options {
@@ -53,6 +60,23 @@ fn Options.settings(self) -> Settings {
 fn refuse_to_start(reason: LogLine) -> u8 { io.report(1, "dose-follower: {reason}") }
 
 fn serve(options: Options) -> u8 {
+  // The loop starts once, with the operator's limits, and within a step of the saved rate.
+  claim follower.run.calls.size <= 1
+  claim before follower.run(start, _, _, _) {
+    limits = start.settings.limits
+    limits.min_rate == options.min_rate
+      and limits.max_rate == options.max_rate
+      and limits.max_step == options.max_step
+      and limits.safe_rate == options.safe_rate
+      and last command_file.load returned found
+      and if found is some(previous) {
+        limits.is_within_cap(previous.strokes_per_minute, start.command.strokes_per_minute)
+          and start.command.latest_reading == previous.latest_reading
+      } else {
+        start.command.strokes_per_minute == options.safe_rate
+      }
+  }
+
   readings = options.readings.path()
   pump_folder = options.pump.path()
   if io.is_same_file(readings, pump_folder) {
