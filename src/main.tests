@@ -4,8 +4,8 @@ import json
 import tasks
 import ./samples
 import server/scenarios {
-  main_host, CommandResult, HostProcess, read_file, run_command, set_disk_fault, start_command,
-  wait, write_file,
+  main_host, move_clock, CommandResult, HostProcess, read_file, run_command, set_disk_fault,
+  start_command, wait, write_file,
 }
 
 // With these, a reading at 60 m³/h and the setpoint calls for one stroke a minute per ppb.
@@ -230,5 +230,87 @@ test "while the drop folder is gone the rate goes safe, and its return is notice
 
     drop("second", calling_for(35))
     expect rate_after(10s) == 35
+  })
+}
+
+test "whatever fails, the pump sees whole commands, each within a cap of the last" with scenarios {
+  at_plant(() => {
+    main_host().start_service(plant)
+    wait(1s)
+
+    // The readings pull both ways, so a step from a rate that the pump doesn't have would show.
+    files = [calling_for(100, 3s), calling_for(0, 2s), calling_for(100, 1s)]
+
+    // The pump controller has a task of its own, since time also passes while `simulate` is ending.
+    (_, seen) = tasks.all(
+      () => simulate(
+        () => for i, file in files {
+          drop("{i}", file)
+          wait(5s)
+        }
+      ),
+      () => List.filled_by(400, _ => rate_after(1s)),
+    )
+
+    for i in 1..seen.size { expect (seen[i] - seen[i - 1]).abs() <= 10 }
+    expect seen.last() == 30
+  })
+}
+
+test "setting the clock back doesn't put off the stale timeout" with scenarios {
+  at_plant(() => {
+    _ = start()
+    drop("good", calling_for(38))
+    expect rate_after(5s) == 38
+    move_clock(-24h)
+    expect [rate_after(290s), rate_after(10s)] == [38, 30]
+  })
+}
+
+type Event = report(ppb: u8, age_seconds: i8, is_whole: Bool) | silence(seconds: u8) | restart
+type Events = List<Event> where it.size <= 25
+
+// The model is written from SPEC.md and README.md, and shares no code with the program.
+test "it matches a plain model" (events: Events) with scenarios {
+  at_plant(() => {
+    arguments = plant + " --step-every 1s --stale-after 200s"
+    var process = start_command(arguments)
+    wait(500ms)
+
+    // Times are whole seconds from here, and each step is half a second after one.
+    began = Clock.now()
+    var now = 0, expected = 30, latest: Int? = none, stale_at = 200
+    for index, event in events {
+      var target: Int? = none, seconds = 1
+      match event {
+        :report(ppb, age, is_whole) => {
+          taken = now - Int(age).abs()
+          file = samples.file(began + taken * 1s, Measure(ppb), 30, 60)
+          drop("{index}", if is_whole { file } else { file.first_bytes(Int(ppb) % file.size) })
+          if is_whole and (latest is none or latest is some(used) and taken > used) {
+            target = Int(ppb).clamp(5, 120)
+            latest = taken
+            stale_at = now + 200
+          }
+        }
+        :silence(length) => seconds = length
+        :restart => {
+          // The pause keeps the new run's steps on the same beat.
+          process.signal(:kill)
+          wait(500ms)
+          process = start_command(arguments)
+          wait(500ms)
+          now += 1
+          if latest is some(used) { stale_at = used + 200 }
+        }
+      }
+
+      for _ in 0..seconds {
+        if now >= stale_at { target = 30 }
+        if target is some(goal) { expected += (goal - expected).clamp(-10, 10) }
+        now += 1
+        expect rate_after(1s) == Rate(expected)
+      }
+    }
   })
 }
