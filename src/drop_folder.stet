@@ -66,9 +66,13 @@ fn DropFolder.next_arrivals(edit self, time: Duration) -> List<Arrival> {
     match change.kind {
       :closed_after_write | :moved_here => notices[name] = :landed
       :created | :written => notices[name] = :changed
+      // Some uploaders only let others read a file once they've closed it.
+      :metadata_changed => if not change.is_folder and not notices.has(name) {
+        notices[name] = :changed
+      }
       :events_lost => return @list()
       :watch_ended => fail io.error(@path, :missing)
-      :metadata_changed | :moved_away | :removed | :unreadable => {}
+      :moved_away | :removed | :unreadable => {}
     }
   }
 

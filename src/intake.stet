@@ -8,9 +8,9 @@ import ./reading { Defect }
 
 pub unique type Intake {
   folder: DropFolder,
-  // The name and contents of the last file that was dealt with before its writer closed it, so that
-  // it isn't logged as a repeat when it is closed.
-  read_early: (Text, List<u8>)? = none,
+  // A file's name and contents. One delivery may be noticed several times, as it's written, closed
+  // and given its mode, and those aren't worth logging as repeats.
+  last_offered: (Text, List<u8>)? = none,
 }
 
 pub fn Intake.new(folder: Path) -> Intake { Intake { folder: DropFolder.new(folder) } }
@@ -61,12 +61,8 @@ fn Intake.take_in(edit self, edit state: Controller, arrivals: [Arrival]) {
 fn Intake.offer_file(edit self, edit state: Controller, arrival: Arrival) {
   contents = @folder.read(arrival.name)
   sample = reading.parse(contents)
-  if arrival.notice is :changed {
-    @read_early = (arrival.name, contents)
-  } else if @read_early == (arrival.name, contents) {
-    @read_early = none
-    return
-  }
+  if @last_offered == (arrival.name, contents) { return }
+  @last_offered = (arrival.name, contents)
 
   replaced = state.waiting?.taken_at
   state.offer(sample, now())

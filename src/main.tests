@@ -1,4 +1,5 @@
 // These tests run the real main on a simulated machine.
+import file_details
 import io
 import json
 import tasks
@@ -43,6 +44,10 @@ fn calling_for(rate: Measure, age: Duration = 0s) -> Text {
 }
 
 fn drop(name: Str, contents: Str) { write_file("drop/{name}", contents) }
+
+fn chmod(path: Path, mode: Int) {
+  main_host().run_function(() => file_details.chmod(path, mode) catch e { panic("{e}") })
+}
 
 fn times_logged(process: HostProcess, text: Str) -> Int { process.stderr().count(text) }
 
@@ -198,6 +203,17 @@ test "hidden files and subfolders are ignored" with scenarios {
     drop(".partial", calling_for(100))
     drop("archive/after", calling_for(100))
     expect rate_after(10s) == 30 and times_logged(process, "skipped") == 0
+  })
+}
+
+test "a file that's only made readable after it lands is used" with scenarios {
+  at_plant(() => {
+    drop("locked", calling_for(35))
+    chmod("drop/locked", 0o200)
+    process = start()
+    expect rate_after(5s) == 30 and times_logged(process, "can't be read") == 1
+    chmod("drop/locked", 0o644)
+    expect rate_after(5s) == 35
   })
 }
 
