@@ -21,3 +21,25 @@
    step at a time. Bad files don't put that off.
 6. More oxygen never calls for less sulfite, and a higher residual never calls for more.
 7. The pump controller never sees a half-written command.
+
+## Other rules
+- With no command file, the first command is the safe rate. A damaged one stops the program from
+  starting, since the size of the first step would be unknown.
+- The command file is only read at the start. An edit while the program runs is overwritten by the
+  next step, which doesn't start from it.
+- If new limits are within a step of the current rate, the first command moves to the nearer one.
+- A restart doesn't renew the stale timeout, which then counts from the date of the latest reading
+  used. If the command file names none, readings are stale from the start.
+- If the clocks were wrongly set ahead and are put back, true readings are skipped as older, and the
+  rate goes to the safe rate. To recover, stop the program and delete `latest_reading` from
+  command.json.
+- Of two readings with the same time, the first to be read is used.
+- With no flow, the rate goes to the pump's minimum, which only stops the pump if it's 0.
+- A missing drop folder or a failed write doesn't end the program. It's logged, and tried again at
+  each step.
+- Symbolic links, pipes and files of over 4,096 bytes in the drop folder are skipped.
+- Old readings that are found when the whole folder is looked through get one line in the log
+  between them. No step is taken during that look.
+- A half-written file isn't logged while its writer may still have it open, and a reading that's
+  noticed twice running, with the same name and contents, is logged once.
+- `--readings` and `--pump` have to be different folders.
