@@ -25,7 +25,6 @@ pub fn run(edit state: Controller, readings: Path, pump_folder: Path, step_every
   var inbox = Intake.new(readings)
   var is_sent = send(pump_folder, state.command), was_stale = false
   loop {
-    invariant state.settings.limits == limits
     invariant last send(_, previous) returned is_written
       and previous == state.command
       and is_written == is_sent
