@@ -40,6 +40,6 @@
 - Symbolic links, pipes and files of over 4,096 bytes in the drop folder are skipped.
 - Old readings that are found when the whole folder is looked through get one line in the log
   between them. No step is taken during that look.
-- A half-written file isn't logged while its writer may still have it open, and a reading that's
-  noticed twice running, with the same name and contents, is logged once.
+- A half-written file is logged when it's closed, renamed in or found in such a look, and not at
+  each write. A reading that's noticed twice running, with the same name and contents, is logged once.
 - `--readings` and `--pump` have to be different folders.

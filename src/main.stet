@@ -68,6 +68,7 @@ fn serve(options: Options) -> u8 {
       and limits.max_rate == options.max_rate
       and limits.max_step == options.max_step
       and limits.safe_rate == options.safe_rate
+      and start.settings.stale_after == options.stale_after
       and last command_file.load returned found
       and if found is some(previous) {
         limits.is_within_cap(previous.strokes_per_minute, start.command.strokes_per_minute)
