@@ -2,6 +2,7 @@
 import file_details
 import io
 import json
+import sim
 import tasks
 import ./samples
 import server/scenarios {
@@ -152,6 +153,9 @@ test "analyzers that all report at once cause one step, on the newest reading" w
   at_plant(() => {
     process = start()
     files = [calling_for(100, 3s), calling_for(27, 1s), calling_for(100, 2s)]
+
+    // Longer delays could spread the burst over two steps, and each would rightly use a reading.
+    sim.set_max_delay(100ms)
     simulate(only: [], () => { _ = tasks.map_index(3, i => drop("{i}", files[i])) })
     expect rate_after(1m) == 27 and times_logged(process, "rate computed") == 1
   })
