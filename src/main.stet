@@ -60,16 +60,30 @@ fn Options.settings(self) -> Settings {
 fn refuse_to_start(reason: LogLine) -> u8 { io.report(1, "dose-follower: {reason}") }
 
 fn serve(options: Options) -> u8 {
-  // The loop starts once, with the operator's limits, and within a step of the saved rate.
+  // The loop starts once, and every one of the operator's options reaches it unchanged.
   claim follower.run.calls.size <= 1
-  claim before follower.run(start, _, _, _) {
+  claim before follower.run(start, drop_path, pump_path, step_every) {
     limits = start.settings.limits
+    dosing = start.settings.dosing
     limits.min_rate == options.min_rate
       and limits.max_rate == options.max_rate
       and limits.max_step == options.max_step
       and limits.safe_rate == options.safe_rate
+      and dosing.setpoint_ppm == options.setpoint
+      and dosing.ratio == options.ratio
+      and dosing.gain == options.gain
+      and dosing.stroke_mg == options.stroke_mg
       and start.settings.stale_after == options.stale_after
-      and last command_file.load returned found
+      and step_every == options.step_every
+      and drop_path == options.readings.path()
+      and pump_path == options.pump.path()
+  }
+
+  // It starts within a step of the rate that's saved in the pump's folder.
+  claim before follower.run(start, _, pump_path, _) {
+    limits = start.settings.limits
+    last command_file.load(loaded_from) returned found
+      and loaded_from == pump_path
       and if found is some(previous) {
         limits.is_within_cap(previous.strokes_per_minute, start.command.strokes_per_minute)
           and start.command.latest_reading == previous.latest_reading
@@ -118,6 +132,9 @@ fn serve(options: Options) -> u8 {
 }
 
 fn main() -> u8 {
+  claim serve.calls.size <= 1
+  claim before serve(given) { last cli.read<Options> returned given }
+
   options = cli.read<Options>("dose-follower") catch e { return cli.report(e) }
   serve(options) catch e { refuse_to_start("{e}") }
 }

@@ -149,6 +149,47 @@ test "readings move the rate, within the cap and the limits" with scenarios {
   })
 }
 
+// This leaves --ratio, --gain and --step-every at their defaults.
+test "README's example gives its rate, and logs how it got there" with scenarios {
+  at_plant(() => {
+    process = start_command(plant.replace(" --ratio 10", ""))
+    wait(1s)
+    taken_at = Clock.now()
+    drop("first", samples.file(taken_at, 12.5, 28, 45))
+    expect [rate_after(3.9s), rate_after(200ms)] == [30, 40]
+
+    // Each line begins with its time.
+    expect process.stderr().lines().map(line => line.cut(',').1 else line) == [
+      `"level":"info","msg":"started","rate":"30.0"}`,
+      `"level":"info","msg":"watching for readings","folder":"drop"}`,
+      `"level":"info","msg":"reading accepted","file":"first","reading":"` + "{taken_at}\"}",
+      `"level":"info","msg":"rate computed","reading":"`
+        + "{taken_at}"
+        + `","oxygen_ppb":"12.500","residual_ppm":"28.000","flow_m3h":"45.000",`
+        + `"wanted":"82.4","rate":"40.0"}`,
+      `"level":"warn","msg":"step capped","from":"30.0","to":"40.0","target":"82.4"}`,
+    ]
+  })
+}
+
+// The reading has 50 ppb of oxygen and a residual of 29.5, in 500 liters a minute.
+test "each dosing option moves the rate" with scenarios {
+  (given, changed, expected) = each(
+    ("--setpoint 30", "--setpoint 30", Rate(37.5)),
+    ("--setpoint 30", "--setpoint 32", Rate(87.5)),
+    ("--setpoint 30", "--setpoint 29", Rate(12.5)),
+    ("--ratio 10", "--ratio 14", Rate(47.5)),
+    ("--ratio 10", "--ratio 10 --gain 2", Rate(75)),
+    ("--ratio 10", "--ratio 10 --gain 0", Rate(25)),
+    ("--stroke-mg 10", "--stroke-mg 25", Rate(15)),
+  )
+  at_plant(() => {
+    _ = start_command(plant.replace("--max-step 10", "--max-step 100").replace(given, changed))
+    drop("reading", samples.file(Clock.now(), 50, 29.5, 30))
+    expect rate_after(6s) == expected
+  })
+}
+
 test "analyzers that all report at once cause one step, on the newest reading" with scenarios {
   at_plant(() => {
     process = start()
