@@ -28,7 +28,20 @@ fn Dosing.per_liter(self, sample: Reading) -> Int {
   max(demand + correction, 0)
 }
 
+// Whether `rate` is what README's formula gives, to the nearest tenth, with a half rounded up.
+// Every value's `units` are thousandths, and both sides are multiplied out so that they're exact.
+spec fn Dosing.calls_for(self, sample: Reading, rate: Rate) -> Bool {
+  gap = @setpoint_ppm.units - sample.residual_ppm.units
+  picograms_a_liter = max(@ratio.units * sample.oxygen_ppb.units + 1000 * @gain.units * gap, 0)
+  picograms_an_hour = picograms_a_liter * sample.flow_m3h.units
+
+  // This is what one stroke a minute delivers in an hour. The bounds on the rate are in twentieths.
+  one_stroke = 60 * @stroke_mg.units * 1_000_000
+  (2 * rate.units - 1) * one_stroke <= 20 * picograms_an_hour < (2 * rate.units + 1) * one_stroke
+}
+
 pub fn Dosing.wanted_rate(self, sample: Reading) -> Rate {
+  claim @calls_for(sample, result)
   claim never panics
 
   // A thousandth of a cubic meter is a liter.

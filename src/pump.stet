@@ -34,3 +34,11 @@ pub fn Limits.step_toward(self, from: Rate, target: Rate) -> Rate {
     from - min(from - target, @max_step)
   }
 }
+
+// The limits and the cap never turn a call for more sulfite into a lower command.
+pub proof fn wanting_more_never_gets_less(limits: Limits, from: Rate, less: Rate, more: Rate) {
+  require less <= more
+
+  claim limits.step_toward(from, limits.nearest(less))
+    <= limits.step_toward(from, limits.nearest(more))
+}
