@@ -34,10 +34,37 @@ spec fn is_sealed_after(file: [u8], size: Int) -> Bool {
     and (file[size + 14..] == "\n" or file[size + 14..] == "\r\n")
 }
 
+spec fn states_measure(line: [u8], label: [u8], value: Measure) -> Bool {
+  line.strip_prefix(label) is some(rest)
+    and rest.utf8() is some(number)
+    and Thousandths.read(number) == value
+}
+
+// Whether `body` is the four lines that give this reading, after any byte order mark.
+spec fn states(body: [u8], sample: Reading) -> Bool {
+  lines = body.line_list()
+  is_utf8(body)
+    and lines.size == 4
+    and (lines[0].strip_prefix("time=") else lines[0].strip_prefix("\u{feff}time=")) is some(stamp)
+    and time.parse(stamp) == sample.taken_at
+    and states_measure(lines[1], "oxygen_ppb=", sample.oxygen_ppb)
+    and states_measure(lines[2], "residual_ppm=", sample.residual_ppm)
+    and states_measure(lines[3], "flow_m3h=", sample.flow_m3h)
+}
+
+// Whether the reading is given by the very bytes that the file's checksum covers.
+pub spec fn is_file_for(file: [u8], sample: Reading) -> Bool {
+  size = file.size - if file.ends_with("\r\n") { 16 } else { 15 }
+  is_sealed_after(file, size) and states(file[..size], sample)
+}
+
 pub fn parse(file: [u8]) -> Reading {
-  claim if succeeds {
-    is_sealed_after(file, file.size - 15) or is_sealed_after(file, file.size - 16)
+  claim if succeeds { is_file_for(file, result) }
+  claim every sample: Reading {
+    if is_file_for(file, sample) { succeeds and result == sample }
   }
+
+  claim never panics
 
   body = checked_body(file).utf8() else fail Defect.wrong_lines
   [taken_at, oxygen, residual, flow] = body.lines() else fail Defect.wrong_lines

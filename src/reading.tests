@@ -13,6 +13,8 @@ test "lines may end with CR LF" {
   expect parse(file) == parse(sealed(body))
 }
 
+expect parse(sealed("\u{feff}" + body)) == parse(sealed(body))
+
 test "every value is read back exactly" (oxygen: Measure, residual: Measure, flow: Measure) {
   found = parse(samples.file(Moment.epoch(), oxygen, residual, flow))
   expect (found.oxygen_ppb, found.residual_ppm, found.flow_m3h) == (oxygen, residual, flow)
