@@ -44,6 +44,7 @@ spec fn states_measure(line: [u8], label: [u8], value: Measure) -> Bool {
 spec fn states(body: [u8], sample: Reading) -> Bool {
   lines = body.line_list()
   is_utf8(body)
+    and body.ends_with("\n")
     and lines.size == 4
     and (lines[0].strip_prefix("time=") else lines[0].strip_prefix("\u{feff}time=")) is some(stamp)
     and time.parse(stamp) == sample.taken_at
@@ -67,6 +68,7 @@ pub fn parse(file: [u8]) -> Reading {
   claim never panics
 
   body = checked_body(file).utf8() else fail Defect.wrong_lines
+  if not body.ends_with("\n") { fail Defect.wrong_lines }
   [taken_at, oxygen, residual, flow] = body.lines() else fail Defect.wrong_lines
   Reading {
     taken_at: time.parse(value_of(taken_at, "time=")) else fail Defect.bad_time,
@@ -98,4 +100,43 @@ fn value_of(line: Str, label: Str) -> Str { line.strip_prefix(label) else fail D
 fn parse_measure(text: Str) -> Measure {
   number = Thousandths.read(text) else fail Defect.bad_value
   Measure.of(number) else fail Defect.bad_value
+}
+
+// A good file that's cut off at any byte is refused. No luck with the checksum can save it, since
+// it has too few lines.
+pub proof fn cut_off_file_is_refused(file: [u8], size: Int, whole: Reading, part: Reading) {
+  require is_file_for(file, whole), 0 <= size < file.size
+
+  claim not is_file_for(file[..size], part)
+
+  has_five_lines(file, whole)
+  if is_file_for(file[..size], part) { has_five_lines(file[..size], part) }
+  prove file == file[..size] + file[size..]
+  prove file[size..].count_of('\n') >= 1
+}
+
+proof fn has_five_lines(file: [u8], sample: Reading) {
+  require is_file_for(file, sample)
+
+  claim file.count_of('\n') == 5 and file.ends_with("\n")
+
+  size = file.size - if file.ends_with("\r\n") { 16 } else { 15 }
+  each_line_has_an_end(file[..size])
+  prove every i in size..file.size - 1 { file[i] != '\n' }
+  prove file[size..file.size - 1].count_of('\n') == 0
+  prove file == file[..size] + file[size..file.size - 1] + ['\n']
+}
+
+proof fn each_line_has_an_end(text: [u8]) {
+  require text.size == 0 or text.ends_with("\n")
+  decreases text.size
+
+  claim text.line_list().size == text.count_of('\n')
+
+  if text.size > 0 {
+    end = text.find_or_end('\n')
+    each_line_has_an_end(text[end + 1..])
+    prove text[..end].count_of('\n') == 0
+    prove text == text[..end] + ['\n'] + text[end + 1..]
+  }
 }

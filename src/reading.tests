@@ -39,6 +39,11 @@ test "nothing may follow the checksum" {
   expect parse(sealed(body) + each("\n", "time=", body)) fails Defect.half_written
 }
 
+test "the checksum has a line of its own, with eight hex digits" {
+  expect parse(sealed(body.trim_end())) fails Defect.wrong_lines
+  expect parse(body + each("crc32=40f4ef7g\n", "crc32=+0f4ef76\n")) fails Defect.wrong_checksum
+}
+
 test "a right checksum doesn't excuse wrong contents" {
   expect parse(sealed(each("", body + body, body.replace("ppb", "ppm")))) fails Defect.wrong_lines
   expect parse(sealed(body.replace("Z", ""))) fails Defect.bad_time
