@@ -61,11 +61,15 @@ fn Intake.take_in(edit self, edit state: Controller, arrivals: [Arrival]) {
 fn Intake.offer_file(edit self, edit state: Controller, arrival: Arrival) {
   contents = @folder.read(arrival.name)
   sample = reading.parse(contents)
-  if @last_offered == (arrival.name, contents) { return }
+  is_repeat = @last_offered == (arrival.name, contents)
   @last_offered = (arrival.name, contents)
 
+  // A repeat is still offered, since the clock may have caught up with its date.
   replaced = state.waiting?.taken_at
-  state.offer(sample, now())
+  state.offer(sample, now()) catch refusal {
+    if is_repeat { return }
+    fail refusal
+  }
 
   logging.info("reading accepted", [("file", "{arrival.name}"), ("reading", "{sample.taken_at}")])
   if replaced is some(taken_at) {

@@ -241,6 +241,21 @@ test "bad files are logged, and neither move the rate nor put off the timeout" w
   })
 }
 
+test "a reading that came too early is used if it's delivered again in time" with scenarios {
+  at_plant(() => {
+    process = start()
+    early = calling_for(35, -6m)
+    for _ in 0..2 {
+      drop("early", early)
+      expect rate_after(10s) == 30 and times_logged(process, "reading skipped") == 1
+    }
+
+    wait(1m)
+    drop("early", early)
+    expect rate_after(5s) == 35
+  })
+}
+
 test "hidden files and subfolders are ignored" with scenarios {
   at_plant(() => {
     drop("archive/before", calling_for(100))
