@@ -10,7 +10,7 @@ import tasks
 const max_file_bytes = 4096
 
 pub unique type DropFolder {
-  path: Path,
+  pub readonly path: Path,
   watching: Watching? = none,
   has_reported_loss: Bool = false,
 }
@@ -96,5 +96,13 @@ fn DropFolder.lose_watch(edit self, cause: io.Error) -> List<Arrival> {
 
 // Others write to this folder, so a link isn't followed and a pipe isn't opened.
 pub fn DropFolder.read(self, name: Str) -> List<u8> {
+  claim before io.Folder.read(folder, asked, _) {
+    asked == name and any io.Folder.open_to_read(path) returned opened {
+      path == @path and opened.name == folder.name
+    }
+  }
+
+  claim if succeeds { last io.Folder.read returned contents and result == contents }
+
   io.Folder.open_to_read(@path).read(name, max_file_bytes)
 }

@@ -3,7 +3,9 @@ import logging
 import tasks
 import ./command_file { Command }
 import ./controller { Controller, Step }
+import ./drop_folder { DropFolder }
 import ./intake { Intake }
+import ./reading
 
 pub fn run(edit state: Controller, readings: Path, pump_folder: Path, step_every: Duration) {
   spec limits = (old state).settings.limits
@@ -20,6 +22,25 @@ pub fn run(edit state: Controller, readings: Path, pump_folder: Path, step_every
     } else {
       next == (old state).command
     }
+  }
+
+  // The controller is only offered what a file in the drop folder says.
+  claim before DropFolder.read(folder, _) { folder.path == readings }
+  claim before Controller.offer(_, sample, _) {
+    last DropFolder.read returned contents and reading.is_file_for(contents, sample)
+  }
+
+  // It's told the time as the clocks gave it, once the file was read or the wait was over.
+  claim before Controller.offer(_, _, now) {
+    last intake.now returned time
+      and now == time
+      and after DropFolder.read returned _ { intake.now called }
+  }
+
+  claim before Controller.step(_, now) {
+    last Clock.monotonic returned monotonic
+      and now == monotonic
+      and after Intake.collect returned _ { Clock.monotonic called }
   }
 
   var inbox = Intake.new(readings)

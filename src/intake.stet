@@ -15,7 +15,12 @@ pub unique type Intake {
 
 pub fn Intake.new(folder: Path) -> Intake { Intake { folder: DropFolder.new(folder) } }
 
-pub fn now() -> Now { Now { wall: Clock.now(), monotonic: Clock.monotonic() } }
+pub fn now() -> Now {
+  claim last Clock.now returned wall and result.wall == wall
+  claim last Clock.monotonic returned monotonic and result.monotonic == monotonic
+
+  Now { wall: Clock.now(), monotonic: Clock.monotonic() }
+}
 
 // Takes in readings for `duration`, or until the task is canceled.
 pub fn Intake.collect(edit self, edit state: Controller, duration: Duration) {
