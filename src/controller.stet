@@ -39,7 +39,7 @@ pub type Cause = reading(sample: Reading, wanted: Rate) | stale
 // `target` is within the pump's limits. The step was capped if `to` falls short of it.
 pub data Step { cause: Cause, from: Rate, to: Rate, target: Rate }
 
-spec fn is_later(taken_at: Moment, than: Moment?) -> Bool {
+pub spec fn is_later(taken_at: Moment, than: Moment?) -> Bool {
   if than is some(other) { taken_at > other } else { true }
 }
 

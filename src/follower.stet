@@ -8,7 +8,9 @@ import ./intake { Intake }
 import ./reading
 
 pub fn run(edit state: Controller, readings: Path, pump_folder: Path, step_every: Duration) {
-  spec limits = (old state).settings.limits
+  proved require state.waiting is none
+  spec settings = (old state).settings
+  spec limits = settings.limits
 
   claim before send(_, next) { limits.allows(next.strokes_per_minute) }
 
@@ -23,6 +25,30 @@ pub fn run(edit state: Controller, readings: Path, pump_folder: Path, step_every
       next == (old state).command
     }
   }
+
+  // There are just two reasons for a new command. Once the timeout is over, it's a step toward the
+  // safe rate. Until then, it's a step toward what an accepted reading calls for, and that reading
+  // is newer than the last one used.
+  claim before send(_, next) {
+    if last send(_, previous) returned _ and next != previous {
+      from = previous.strokes_per_minute
+      last Controller.step(stepped, now) returned _
+        and if now >= stepped.stale_at {
+          next.strokes_per_minute == limits.step_toward(from, limits.safe_rate)
+            and next.latest_reading == previous.latest_reading
+        } else {
+          any Controller.offer(_, sample, _) returned _ {
+            target = limits.nearest(settings.dosing.wanted_rate(sample))
+            next.strokes_per_minute == limits.step_toward(from, target)
+              and next.latest_reading == sample.taken_at
+              and controller.is_later(sample.taken_at, previous.latest_reading)
+          }
+        }
+    }
+  }
+
+  // Nothing but an accepted reading moves the timeout.
+  claim before Controller.step(current, _) { intake.is_fed_by_offers(old state, current) }
 
   // The controller is only offered what a file in the drop folder says.
   claim before DropFolder.read(folder, _) { folder.path == readings }
@@ -49,6 +75,7 @@ pub fn run(edit state: Controller, readings: Path, pump_folder: Path, step_every
     invariant last send(_, previous) returned is_written
       and previous == state.command
       and is_written == is_sent
+    invariant state.settings == settings and intake.is_fed_by_offers(old state, state)
 
     inbox.collect(edit state, step_every)
     if tasks.is_canceled() { return }

@@ -22,16 +22,30 @@ pub fn now() -> Now {
   Now { wall: Clock.now(), monotonic: Clock.monotonic() }
 }
 
+// Whether the waiting reading and the timeout are as they were, or come from an accepted reading.
+pub spec fn is_fed_by_offers(was: Controller, state: Controller) -> Bool {
+  (state.waiting is none
+      or state.waiting == was.waiting
+      or any Controller.offer(_, sample, _) returned _ { state.waiting == sample })
+    and (state.stale_at == was.stale_at
+      or any Controller.offer(_, _, time) returned _ {
+        state.stale_at == time.monotonic + was.settings.stale_after
+      })
+}
+
 // Takes in readings for `duration`, or until the task is canceled.
 pub fn Intake.collect(edit self, edit state: Controller, duration: Duration) {
   // Taking readings in never changes the rate. Only the next step can.
   claim state.command == old state.command and state.settings == old state.settings
+  claim is_fed_by_offers(old state, state)
 
   found = @folder.check_watch()
   @take_in(edit state, found)
 
   deadline = Clock.monotonic() + duration
   while not tasks.is_canceled() {
+    invariant is_fed_by_offers(old state, state)
+
     time_left = deadline - Clock.monotonic()
     if time_left <= 0s { return }
     arrivals = @folder.wait(time_left)
@@ -41,10 +55,13 @@ pub fn Intake.collect(edit self, edit state: Controller, duration: Duration) {
 
 fn Intake.take_in(edit self, edit state: Controller, arrivals: [Arrival]) {
   claim state.command == old state.command and state.settings == old state.settings
+  claim is_fed_by_offers(old state, state)
 
   // A listing may have years of old readings, which get one line in the log between them.
   var old_files = 0
   for arrival in arrivals {
+    invariant is_fed_by_offers(old state, state)
+
     @offer_file(edit state, arrival) catch e {
       if tasks.is_canceled() { return }
       match e {
