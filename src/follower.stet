@@ -12,7 +12,9 @@ pub fn run(edit state: Controller, readings: Path, pump_folder: Path, step_every
   spec settings = (old state).settings
   spec limits = settings.limits
 
-  claim before send(_, next) { limits.allows(next.strokes_per_minute) }
+  claim before send(folder, next) {
+    folder == pump_folder and limits.allows(next.strokes_per_minute)
+  }
 
   // The first command is the one that it starts with. Each of the others is within the cap of the
   // one before, and is the very same if that one may not have been written.
@@ -49,6 +51,25 @@ pub fn run(edit state: Controller, readings: Path, pump_folder: Path, step_every
 
   // Nothing but an accepted reading moves the timeout.
   claim before Controller.step(current, _) { intake.is_fed_by_offers(old state, current) }
+
+  // The loop can't idle or hurry. Each wait is followed by a step, or by another try at a failed
+  // write. No two steps share a wait, and what a step decides is sent before the next wait.
+  claim before Intake.collect(_, current, duration) {
+    duration == step_every
+      and last send(_, sent) returned _
+      and sent == current.command
+      and after Intake.collect returned _ { Controller.step called or send called }
+  }
+
+  claim before send(_, _) {
+    after send returned true { Controller.step called }
+  }
+
+  claim before Controller.step(current, _) {
+    last send(_, sent) returned true
+      and sent == current.command
+      and after Controller.step returned _ { Intake.collect called }
+  }
 
   // The controller is only offered what a file in the drop folder says.
   claim before DropFolder.read(folder, _) { folder.path == readings }
@@ -93,8 +114,9 @@ pub fn run(edit state: Controller, readings: Path, pump_folder: Path, step_every
 
 // Returns whether the command is sure to be in the file.
 fn send(pump_folder: Path, command: Command) -> Bool {
-  claim before command_file.save(_, saved) { saved == command }
-  claim if result { command_file.save returned _ }
+  claim before command_file.save(folder, saved) { folder == pump_folder and saved == command }
+  claim command_file.save called
+  claim result == command_file.save returned _
 
   command_file.save(pump_folder, command) catch e {
     if not tasks.is_canceled() {

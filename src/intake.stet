@@ -81,6 +81,10 @@ fn Intake.take_in(edit self, edit state: Controller, arrivals: [Arrival]) {
 }
 
 fn Intake.offer_file(edit self, edit state: Controller, arrival: Arrival) {
+  // No good file is passed over.
+  claim after DropFolder.read returned _ { reading.parse called }
+  claim after reading.parse returned _ { Controller.offer called }
+
   contents = @folder.read(arrival.name)
   sample = reading.parse(contents)
   is_repeat = @last_offered == (arrival.name, contents)
