@@ -13,13 +13,30 @@ pub fn path_in(folder: Path) -> Path { "{folder}/command.json" }
 // Returns none if there's no such file. A damaged one is a failure, since the pump's rate is then
 // unknown, and so is the size of any step from it.
 pub fn load(folder: Path) -> Command? {
+  claim before io.read(path, _) { path == path_in(folder) }
+  claim if succeeds {
+    if result is some(command) {
+      last io.read returned contents and json.decode_saved<Command>(contents) == command
+    } else {
+      io.read failed io.Error { reason: :missing, .. }
+    }
+  }
+
   saved = io.read(path_in(folder)) catch io.Error { reason: :missing, .. } { return none }
   json.decode_saved<Command>(saved)
 }
 
 pub fn save(folder: Path, command: Command) {
-  claim before io.save(_, contents, _) { json.try_decode<Command>(contents) == command }
-  claim if succeeds { io.save returned _ }
+  // An atomic, durable save is the only write, and what it writes is what `load` reads back.
+  claim never uses files except [io.save]
+  claim before io.save(path, contents, durable) {
+    path == path_in(folder)
+      and durable
+      and json.try_decode<Command>(contents) == command
+      and json.decode_saved<Command>(contents) == command
+  }
+
+  claim succeeds == io.save returned _
 
   io.save(path_in(folder), json.encode(command))
 }

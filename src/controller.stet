@@ -4,7 +4,7 @@ import ./dose { Dosing, Rate }
 import ./pump { Limits }
 import ./reading { Reading }
 
-pub data Settings { limits: Limits, dosing: Dosing, stale_after: Duration }
+pub data Settings { limits: Limits, dosing: Dosing, stale_after: Duration } where stale_after > 0s
 
 // The time is on both clocks. Readings are dated by the wall clock, but the stale timeout runs on
 // the monotonic one, so that setting the clock can't put it off.
@@ -47,6 +47,7 @@ pub spec fn is_later(taken_at: Moment, than: Moment?) -> Bool {
 pub fn Controller.new(settings: Settings, now: Now) -> Controller {
   claim result.settings == settings and result.waiting is none
   claim result.command == Command { strokes_per_minute: settings.limits.safe_rate }
+  claim result.stale_at == now.monotonic + settings.stale_after
 
   Controller {
     settings,
@@ -57,6 +58,16 @@ pub fn Controller.new(settings: Settings, now: Now) -> Controller {
 
 // The limits have been changed, and no one step can bring the pump's rate within them.
 pub data OutOfReach { rate: Rate, step_needed: Rate }
+
+// Whether the timeout counts from the date of the saved reading, or from now if that's still ahead.
+// With no such reading, it has run out already.
+pub spec fn Controller.keeps_timeout(self, saved: Command, now: Now) -> Bool {
+  if saved.latest_reading is some(taken_at) {
+    @stale_at == now.monotonic + (@settings.stale_after - max(now.wall - taken_at, 0s))
+  } else {
+    @stale_at <= now.monotonic
+  }
+}
 
 // Carries on from the command that an earlier run left.
 pub fn Controller.resume(settings: Settings, saved: Command, now: Now) -> Controller {
@@ -69,6 +80,7 @@ pub fn Controller.resume(settings: Settings, saved: Command, now: Now) -> Contro
       and result.command.latest_reading == saved.latest_reading
       and result.waiting is none
       and result.stale_at <= now.monotonic + settings.stale_after
+      and result.keeps_timeout(saved, now)
   }
 
   rate = settings.limits.nearest(saved.strokes_per_minute)
@@ -79,11 +91,15 @@ pub fn Controller.resume(settings: Settings, saved: Command, now: Now) -> Contro
 
   // The timeout doesn't start over, or frequent restarts could keep it from ever running out. The
   // latest reading may be dated ahead of the clock, which earns it no extra time.
-  age = if saved.latest_reading is some(taken_at) { max(now.wall - taken_at, 0s) } else { forever }
+  time_left = match saved.latest_reading {
+    some(taken_at) => settings.stale_after - max(now.wall - taken_at, 0s)
+    none => 0s
+  }
+
   Controller {
     settings,
     command: Command { ..saved, strokes_per_minute: rate },
-    stale_at: now.monotonic + (settings.stale_after - age),
+    stale_at: now.monotonic + time_left,
   }
 }
 

@@ -93,7 +93,8 @@ test "a clock that was set back doesn't put off the stale timeout" {
 }
 
 test "a rate with no reading behind it goes to the safe rate at once" {
-  var controller = Controller.resume(plant, Command { strokes_per_minute: 80 }, at(0s))
+  settings = Settings { ..plant, stale_after: each(5m, 900_000h) }
+  var controller = Controller.resume(settings, Command { strokes_per_minute: 80 }, at(0s))
   expect controller.rate_after_step(5s) == 70
 }
 

@@ -17,6 +17,7 @@ import ./reading { Measure }
 claim never uses files except [files.read, io.lock, command_file.save]
 claim never uses command_file.save except [follower.send]
 claim never uses follower.send except [follower.run]
+claim never uses follower.run except [serve]
 
 // Sets a sulfite pump's stroke rate from analyzer readings. Rates are in strokes per minute.
 data Options {
@@ -79,16 +80,21 @@ fn serve(options: Options) -> u8 {
       and pump_path == options.pump.path()
   }
 
-  // It starts within a step of the rate that's saved in the pump's folder.
+  // It starts within a step of the rate that's saved in the pump's folder, and keeps the saved
+  // reading's time and what's left of its timeout.
   claim before follower.run(start, _, pump_path, _) {
     limits = start.settings.limits
     last command_file.load(loaded_from) returned found
       and loaded_from == pump_path
+      and last intake.now returned now
       and if found is some(previous) {
         limits.is_within_cap(previous.strokes_per_minute, start.command.strokes_per_minute)
           and start.command.latest_reading == previous.latest_reading
+          and start.keeps_timeout(previous, now)
       } else {
         start.command.strokes_per_minute == options.safe_rate
+          and start.command.latest_reading is none
+          and start.stale_at == now.monotonic + options.stale_after
       }
   }
 
