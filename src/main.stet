@@ -80,6 +80,9 @@ fn serve(options: Options) -> u8 {
       and pump_path == options.pump.path()
   }
 
+  // A rate that was read before the lock could be another copy's old one.
+  claim before command_file.load(_) { io.lock returned _ and io.lock never failed }
+
   // It starts within a step of the rate that's saved in the pump's folder, and keeps the saved
   // reading's time and what's left of its timeout.
   claim before follower.run(start, _, pump_path, _) {
@@ -106,8 +109,12 @@ fn serve(options: Options) -> u8 {
     )
   }
 
-  // Two copies would each step from a rate of their own.
-  _lock = io.lock("{pump_folder}/.lock", 0s) catch io.Error { reason: :busy, .. } {
+  // Two copies would each step from a rate of their own. The file's lock also works across
+  // machines, and the folder's still holds if someone deletes that file.
+  _locks = (
+    io.lock("{pump_folder}/.lock", 0s),
+    io.lock("{pump_folder}/", 0s),
+  ) catch io.Error { reason: :busy, .. } {
     return refuse_to_start("another copy is already commanding this pump")
   }
 

@@ -97,6 +97,21 @@ test "of two copies that start together, one runs" with scenarios {
   })
 }
 
+test "deleting the lock file doesn't let a second copy in" with scenarios {
+  at_plant(() => {
+    _ = start()
+    scenarios.remove_file("pump/.lock")
+    expect run_command(plant) == refusal("another copy is already commanding this pump")
+  })
+}
+
+test "it won't start without the pump's folder" with scenarios {
+  at_plant(() => {
+    result = run_command(plant.replace("--pump pump", "--pump absent"))
+    expect result.exit_code == 1 and result.stderr.contains("no such file or folder")
+  })
+}
+
 test "it won't start if one step can't reach the limits" with scenarios {
   at_plant(() => {
     leave_pump_at(140)
