@@ -5,11 +5,13 @@ import cli
 import io
 import logging
 import sockets
+import tasks
 import ./command_file
 import ./controller { Controller, OutOfReach, Settings }
 import ./dose { Dosing, Gain, Rate, Ratio, StrokeMass }
 import ./follower
 import ./intake
+import ./json_log { Backlog, JsonLog }
 import ./pump { Limits }
 import ./reading { Measure }
 
@@ -132,13 +134,17 @@ fn serve(options: Options) -> u8 {
     Controller.new(options.settings(), intake.now())
   }
 
-  with Log = logging.JsonLogger.new() {
+  with Log, Backlog = JsonLog.open() {
     logging.info("started", [("rate", "{state.command.strokes_per_minute}")])
     _ = sockets.until_signal([:int, :term, :hup], 5s, () => {
-      follower.run(edit state, readings, pump_folder, options.step_every)
+      tasks.cancel_when(
+        () => follower.run(edit state, readings, pump_folder, options.step_every),
+        json_log.keep_flushing,
+      )
     })
 
     logging.info("stopped")
+    json_log.finish()
   }
 
   0
