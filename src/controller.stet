@@ -125,6 +125,7 @@ pub fn Controller.offer(edit self, sample: Reading, now: Now) {
 
   // A refused reading doesn't even put off the stale timeout.
   claim if fails { self == old self }
+  claim never panics
 
   if @refusal(sample, now.wall) is some(reason) { fail reason }
   @waiting = sample
@@ -158,6 +159,7 @@ pub fn Controller.step(edit self, now: MonotonicTime) -> Step? {
 
   claim @waiting is none and @stale_at == old @stale_at
   claim (result is none) == (@command == was)
+  claim never panics
 
   waiting = @waiting.take()
   if @is_stale(now) {
