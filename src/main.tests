@@ -358,7 +358,47 @@ test "setting the clock back doesn't put off the stale timeout" with scenarios {
   })
 }
 
-type Event = report(ppb: u8, age_seconds: i8, is_whole: Bool) | silence(seconds: u8) | restart
+test "a steady stream of bad files doesn't delay a step" with scenarios {
+  at_plant(() => {
+    leave_pump_at(70)
+    _ = start()
+    for expected in [60, 50, 40, 30] {
+      for i in 0..10 {
+        drop("junk{i}", "{expected}")
+        wait(500ms)
+      }
+
+      expect rate() == Rate(expected)
+    }
+  })
+}
+
+test "readings that arrive while writes fail make one step, on the newest" with scenarios {
+  at_plant(() => {
+    _ = start()
+    drop("first", calling_for(100))
+    set_disk_fault(:error)
+    expect rate_after(5s) == 30
+
+    // The analyzers' own writes aren't affected.
+    drop("second", calling_for(100))
+    expect rate_after(5s) == 30
+    drop("third", calling_for(43))
+    expect rate_after(5s) == 30
+
+    set_disk_fault(:ok)
+    expect [rate_after(5s), rate_after(5s), rate_after(5s)] == [40, 43, 43]
+  })
+}
+
+// The residual is this many tenths of a ppm below its setpoint.
+type Gap = Int where -20 <= it <= 20
+
+type Event =
+  | report(ppb: u8, gap: Gap, age_seconds: i8, is_whole: Bool)
+  | silence(seconds: u8)
+  | restart(is_power_cut: Bool)
+
 type Events = List<Event> where it.size <= 25
 
 // The model is written from SPEC.md and README.md, and shares no code with the program.
@@ -374,20 +414,21 @@ test "it matches a plain model" (events: Events) with scenarios {
     for index, event in events {
       var target: Int? = none, seconds = 1
       match event {
-        :report(ppb, age, is_whole) => {
+        :report(ppb, gap, age, is_whole) => {
           taken = now - Int(age).abs()
-          file = samples.file(began + taken * 1s, Measure(ppb), 30, 60)
+          residual = Measure(reading.Thousandths.units(30_000 - 100 * gap))
+          file = samples.file(began + taken * 1s, Measure(ppb), residual, 60)
           drop("{index}", if is_whole { file } else { file.first_bytes(Int(ppb) % file.size) })
           if is_whole and (latest is none or latest is some(used) and taken > used) {
-            target = Int(ppb).clamp(5, 120)
+            target = (Int(ppb) + 5 * gap).clamp(5, 120)
             latest = taken
             stale_at = now + 200
           }
         }
         :silence(length) => seconds = length
-        :restart => {
+        :restart(is_power_cut) => {
           // The pause keeps the new run's steps on the same beat.
-          process.signal(:kill)
+          if is_power_cut { scenarios.power_loss() } else { process.signal(:kill) }
           wait(500ms)
           process = start_command(arguments)
           wait(500ms)
