@@ -111,7 +111,6 @@ pub proof fn cut_off_file_is_refused(file: [u8], size: Int, whole: Reading, part
 
   has_five_lines(file, whole)
   if is_file_for(file[..size], part) { has_five_lines(file[..size], part) }
-  prove file == file[..size] + file[size..]
   prove file[size..].count_of('\n') >= 1
 }
 
@@ -122,9 +121,7 @@ proof fn has_five_lines(file: [u8], sample: Reading) {
 
   size = file.size - if file.ends_with("\r\n") { 16 } else { 15 }
   each_line_has_an_end(file[..size])
-  prove every i in size..file.size - 1 { file[i] != '\n' }
   prove file[size..file.size - 1].count_of('\n') == 0
-  prove file == file[..size] + file[size..file.size - 1] + ['\n']
 }
 
 proof fn each_line_has_an_end(text: [u8]) {
@@ -136,7 +133,5 @@ proof fn each_line_has_an_end(text: [u8]) {
   if text.size > 0 {
     end = text.find_or_end('\n')
     each_line_has_an_end(text[end + 1..])
-    prove text[..end].count_of('\n') == 0
-    prove text == text[..end] + ['\n'] + text[end + 1..]
   }
 }
