@@ -81,7 +81,7 @@ fn Intake.take_in(edit self, edit state: Controller, arrivals: [Arrival]) {
 }
 
 fn Intake.offer_file(edit self, edit state: Controller, arrival: Arrival) {
-  // No good file is passed over.
+  // Once a file is read it's parsed, and if it's good it's offered.
   claim after DropFolder.read returned _ { reading.parse called }
   claim after reading.parse returned _ { Controller.offer called }
 
