@@ -271,6 +271,17 @@ test "a reading that came too early is used if it's delivered again in time" wit
   })
 }
 
+test "a file may have 4,096 bytes, and no more" with scenarios {
+  (size, expected) = each((4096, Rate(35)), (4097, Rate(30)))
+  at_plant(() => {
+    _ = start()
+    body = "time={Clock.now()}\noxygen_ppb=35\nresidual_ppm=30\nflow_m3h=60\n"
+    zeros = "0".repeat(size - samples.sealed(body).size)
+    drop("padded", samples.sealed(body.replace("ppb=", "ppb={zeros}")))
+    expect rate_after(5s) == expected
+  })
+}
+
 test "hidden files and subfolders are ignored" with scenarios {
   at_plant(() => {
     drop("archive/before", calling_for(100))

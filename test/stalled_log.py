@@ -26,17 +26,21 @@ def report(home, rate):
     wait_for_rate(home, rate)
 
 
-def check(name, log_end, program_end):
-    home = pathlib.Path(name)
+def start(home, program_end, bad_files):
     for folder in ["drop", "pump"]:
         (home / folder).mkdir(parents=True)
-    for i in range(BAD_FILES):
+    for i in range(bad_files):
         (home / f"drop/{i:0200}").touch()
 
     # The timeout keeps a read of the log from waiting forever.
     command = ["timeout", "-s", "KILL", "100", os.environ["PROGRAM"], *OPTIONS]
     program = subprocess.Popen(command, cwd=home, stderr=program_end)
     os.close(program_end)
+    return program
+
+
+def check_steps(home, log_end, program_end):
+    program = start(home, program_end, BAD_FILES)
     try:
         wait_for_rate(home, 30)
         report(home, 38)
@@ -60,5 +64,23 @@ def check(name, log_end, program_end):
         program.wait()
 
 
-check("pipe", *os.pipe())
-check("socket", *(end.detach() for end in socket.socketpair()))
+def check_stop(home, reader_returns):
+    """At a signal, it waits a little for the reader, but not forever."""
+    log_end, program_end = os.pipe()
+    program = start(home, program_end, 700)  # Their lines fill a pipe three times over.
+    try:
+        wait_for_rate(home, 30)
+        report(home, 38)
+    finally:
+        program.terminate()
+
+    with open(log_end) as log:
+        if reader_returns:
+            assert json.loads(log.readlines()[-1])["msg"] == "stopped"
+        assert program.wait() == 0
+
+
+check_steps(pathlib.Path("pipe"), *os.pipe())
+check_steps(pathlib.Path("socket"), *(end.detach() for end in socket.socketpair()))
+check_stop(pathlib.Path("late"), reader_returns=True)
+check_stop(pathlib.Path("never"), reader_returns=False)
