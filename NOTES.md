@@ -29,7 +29,8 @@
   next step, which doesn't start from it.
 - If new limits are within a step of the current rate, the first command moves to the nearer one.
 - A restart doesn't renew the stale timeout, which then counts from the date of the latest reading
-  used. If the command file names none, readings are stale from the start.
+  used. If the command file names none, readings are stale from the start. If that date is still
+  ahead of the clock, the timeout counts from the restart.
 - If the clocks were wrongly set ahead and are put back, true readings are skipped as older, and the
   rate goes to the safe rate. To recover, stop the program and delete `latest_reading` from
   command.json.
@@ -41,5 +42,10 @@
 - Old readings that are found when the whole folder is looked through get one line in the log
   between them. No step is taken during that look.
 - A half-written file is logged when it's closed, renamed in or found in such a look, and not at
-  each write. A reading that's noticed twice running, with the same name and contents, is logged once.
+  each write. A reading that's noticed twice running, with the same name and contents, is logged once,
+  unless it came too early the first time and is accepted the second.
+- A reading may begin with a byte order mark, and its values may have a plus sign or an exponent.
+- Once a log line is dropped, so are the rest until the reader has caught up, and then one line says
+  how many. At a signal, the program waits up to a second for the reader.
+- The program locks the `--pump` folder, and the file .lock in it, for as long as it runs.
 - `--readings` and `--pump` have to be different folders.

@@ -20,7 +20,8 @@ In another terminal, play the analyzer:
 That reading calls for 82.4 strokes a minute, so the rate goes one capped step, from 30 to 40.
 `--help` lists the options. To change one, restart the program, which carries on from the same rate.
 
-It logs each computed rate, capped step and skipped reading to standard error, as lines of JSON. It
+It logs each computed rate, capped step and skipped reading to standard error, as lines of JSON. A
+log that nobody reads doesn't hold up the pump: after a megabyte, lines are counted and dropped. It
 exits with 0 at SIGTERM, SIGINT or SIGHUP, 1 if it can't start, and 2 for a wrong option. **While
 it isn't running, the command stays as it was,** so have a supervisor restart it.
 
@@ -54,28 +55,56 @@ Every `--step-every` (5 s), the program takes at most one step, of at most `--ma
 - If none has arrived for `--stale-after` (5 minutes), it steps toward `--safe-rate`.
 - Otherwise the rate holds.
 
-A reading is valid if it's whole, passes its checksum, is newer than all those accepted before it,
-and is dated within `--stale-after` of this machine's clock. NOTES.md has the open questions and
-the finer rules.
+A reading is valid if it's whole, passes its checksum, is newer than the latest one used and any
+that's waiting for its step, and is dated within `--stale-after` of this machine's clock. NOTES.md
+has the open questions and the finer rules.
 
 ## What's proved
+**The command**
 - Every command that's written is within the pump's minimum and maximum.
 - Every command is within the cap of the one before it, and a run's first is within the cap of the
   one that it loaded. After a failed write, only that same command is written next.
-- The JSON that's written reads back as exactly that command.
-- A file is only taken as a reading if it ends with a whole checksum line that matches the rest.
-- A reading is accepted exactly when it's new enough, as above, and a restart keeps the time of the
-  latest one used. A refused reading changes nothing, not even the stale timeout.
-- Until the timeout, a step only changes the rate if an accepted reading is waiting. After it, each
-  step gets a whole cap closer to the safe rate, or reaches it.
+- From a run's first command on, there are just two reasons for a change. Once the timeout is over,
+  it's a step toward the safe rate. Until then, it's a step toward what an accepted reading calls
+  for, and that reading is newer than the last one used. A step goes as far as the cap lets it.
+- The command is only written by an atomic, durable save, and its JSON reads back as exactly that
+  command. A command file that can't be read is never taken for a missing one.
+
+**The readings**
+- A file parses exactly when it has the five lines above and its checksum matches. The reading's
+  time and values are the ones in the bytes that the checksum covers.
+- A good file that's cut off at any byte is refused.
+- Only what's parsed from a file in the `--readings` folder is offered as a reading. It's accepted
+  exactly when it's new enough, as above, by the clock as it was just after the file was read.
+- Parsing a file, judging its reading and working out a step never crash the program.
+
+**The timeout**
+- Only an accepted reading moves the timeout. A restart keeps the time of the latest reading used,
+  and counts the timeout from it, or from the restart if that time is still ahead.
+- Each wait for readings is followed by one step, at the clock's time, or by another try at a failed
+  write, unless the program is stopping. What the step decides is sent before the next wait. After
+  the timeout, each step gets a whole cap closer to the safe rate, or reaches it.
+
+**The dose**
+- Every option reaches the loop as it was parsed, and the rate that a reading calls for is exactly
+  the formula above, with a half rounded up.
 - At the same flow, more oxygen never calls for a lower rate, nor a higher residual for a higher one.
+  The limits and the cap never reverse that.
+
+The proofs stop at Stet's library and the operating system. They take it on trust that the clocks
+are right, that a save is atomic and durable, and that the library reads options, numbers, dates and
+checksums correctly. They put the loop's work in order, but don't say how long any of it takes. They
+say what's written, and not what the pump does with it.
 
 ## What's only tested
-- That files are noticed, that steps are taken on time, and what's logged.
-- That the values in a file are read correctly, and that a file which is cut off at any byte is
-  refused.
-- The formula itself, against the same one in floating point.
+- That files are noticed and read, and that an accepted reading is kept until its step.
+- That a wait lasts `--step-every`, even amid bad files or with a log that nobody reads, and that
+  the program runs until it's signaled. So reaching the safe rate *on time* is only tested.
+- The options' names and defaults, the command file's name, and what's logged.
 - That the command file stays whole through crashes, power cuts and disk faults, on a simulated
   machine, and that a second copy can't command the same pump.
+- The whole program against a plain model, with restarts and power cuts.
+
+The options' ranges, and the saved rate's, are checked when the program starts.
 
 The scripts in test/ run the built program with real files and signals, and need python3.
