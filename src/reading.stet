@@ -111,6 +111,9 @@ pub proof fn cut_off_file_is_refused(file: [u8], size: Int, whole: Reading, part
 
   has_five_lines(file, whole)
   if is_file_for(file[..size], part) { has_five_lines(file[..size], part) }
+
+  // The part that's lost has the last line's end.
+  prove file == file[..size] + file[size..]
   prove file[size..].count_of('\n') >= 1
 }
 
@@ -121,7 +124,13 @@ proof fn has_five_lines(file: [u8], sample: Reading) {
 
   size = file.size - if file.ends_with("\r\n") { 16 } else { 15 }
   each_line_has_an_end(file[..size])
+
+  // The checksum line has no line end but its last byte.
+  prove every i in size..file.size - 1 { file[i] != '\n' }
   prove file[size..file.size - 1].count_of('\n') == 0
+
+  // So the file has the body's four, and that one.
+  prove file == file[..size] + file[size..file.size - 1] + ['\n']
 }
 
 proof fn each_line_has_an_end(text: [u8]) {
