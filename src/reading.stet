@@ -34,6 +34,18 @@ spec fn is_sealed_after(file: [u8], size: Int) -> Bool {
     and (file[size + 14..] == "\n" or file[size + 14..] == "\r\n")
 }
 
+spec fn checked_size(file: [u8]) -> Int {
+  file.size - if file.ends_with("\r\n") { 16 } else { 15 }
+}
+
+// Whether the file is four lines, and then their checksum.
+pub spec fn is_whole(file: [u8]) -> Bool {
+  size = checked_size(file)
+  is_sealed_after(file, size)
+    and file[..size].ends_with("\n")
+    and file[..size].line_list().size == 4
+}
+
 spec fn states_measure(line: [u8], label: [u8], value: Measure) -> Bool {
   line.strip_prefix(label) is some(rest)
     and rest.utf8() is some(number)
@@ -44,7 +56,6 @@ spec fn states_measure(line: [u8], label: [u8], value: Measure) -> Bool {
 spec fn states(body: [u8], sample: Reading) -> Bool {
   lines = body.line_list()
   is_utf8(body)
-    and body.ends_with("\n")
     and lines.size == 4
     and (lines[0].strip_prefix("time=") else lines[0].strip_prefix("\u{feff}time=")) is some(stamp)
     and time.parse(stamp) == sample.taken_at
@@ -55,8 +66,7 @@ spec fn states(body: [u8], sample: Reading) -> Bool {
 
 // Whether the reading is given by the very bytes that the file's checksum covers.
 pub spec fn is_file_for(file: [u8], sample: Reading) -> Bool {
-  size = file.size - if file.ends_with("\r\n") { 16 } else { 15 }
-  is_sealed_after(file, size) and states(file[..size], sample)
+  is_whole(file) and states(file[..checked_size(file)], sample)
 }
 
 pub fn parse(file: [u8]) -> Reading {
@@ -104,25 +114,25 @@ fn parse_measure(text: Str) -> Measure {
 
 // A good file that's cut off at any byte is refused. No luck with the checksum can save it, since
 // it has too few lines.
-pub proof fn cut_off_file_is_refused(file: [u8], size: Int, whole: Reading, part: Reading) {
-  require is_file_for(file, whole), 0 <= size < file.size
+pub proof fn cut_off_file_is_refused(file: [u8], size: Int) {
+  require is_whole(file), 0 <= size < file.size
 
-  claim not is_file_for(file[..size], part)
+  claim not is_whole(file[..size])
 
-  has_five_lines(file, whole)
-  if is_file_for(file[..size], part) { has_five_lines(file[..size], part) }
+  has_five_lines(file)
+  if is_whole(file[..size]) { has_five_lines(file[..size]) }
 
   // The part that's lost has the last line's end.
   prove file == file[..size] + file[size..]
   prove file[size..].count_of('\n') >= 1
 }
 
-proof fn has_five_lines(file: [u8], sample: Reading) {
-  require is_file_for(file, sample)
+proof fn has_five_lines(file: [u8]) {
+  require is_whole(file)
 
   claim file.count_of('\n') == 5 and file.ends_with("\n")
 
-  size = file.size - if file.ends_with("\r\n") { 16 } else { 15 }
+  size = checked_size(file)
   each_line_has_an_end(file[..size])
 
   // The checksum line has no line end but its last byte.
