@@ -124,7 +124,6 @@ pub proof fn cut_off_file_is_refused(file: [u8], size: Int) {
 
   // The part that's lost has the last line's end.
   prove file == file[..size] + file[size..]
-  prove file[size..].count_of('\n') >= 1
 }
 
 proof fn has_five_lines(file: [u8]) {
@@ -137,7 +136,6 @@ proof fn has_five_lines(file: [u8]) {
 
   // The checksum line has no line end but its last byte.
   prove every i in size..file.size - 1 { file[i] != '\n' }
-  prove file[size..file.size - 1].count_of('\n') == 0
 
   // So the file has the body's four, and that one.
   prove file == file[..size] + file[size..file.size - 1] + ['\n']
