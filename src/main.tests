@@ -335,6 +335,22 @@ test "while the drop folder is gone the rate goes safe, and its return is notice
   })
 }
 
+test "while the drop folder's disk hangs the rate goes safe, and then it recovers" with scenarios {
+  at_plant(() => {
+    process = start()
+    drop("first", calling_for(38))
+    expect rate_after(5s) == 38
+
+    set_disk_fault(:stalled("drop"))
+    drop("unreachable", "")
+    expect rate_after(6m) == 30 and times_logged(process, "the disk isn't answering") == 1
+
+    set_disk_fault(:ok)
+    drop("second", calling_for(35))
+    expect rate_after(10s) == 35
+  })
+}
+
 test "whatever fails, the pump sees whole commands, each within a cap of the last" with scenarios {
   at_plant(() => {
     main_host().start_service(plant)

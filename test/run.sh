@@ -34,7 +34,7 @@ start() {
   wait_for logged watching
 }
 
-trap 'kill $follower 2> /dev/null || true' EXIT
+trap 'kill $follower ${writer-} 2> /dev/null || true' EXIT
 mkdir drop pump
 
 start
@@ -86,6 +86,23 @@ start --stale-after 1s
 logged '"msg":"started","rate":"36.0"'
 wait_for rate_is 30.0
 if logged "rate computed"; then cat log; exit 1; fi
+
+echo "A file that its writer has leased, as Samba does, holds up neither readings nor steps."
+reading 37 > drop/before-lease
+wait_for rate_is 37.0
+python3 - <<'END' &
+import fcntl, os, signal, time
+signal.signal(signal.SIGIO, signal.SIG_IGN)
+file = os.open("leased", os.O_WRONLY | os.O_CREAT)
+fcntl.fcntl(file, fcntl.F_SETLEASE, fcntl.F_WRLCK)
+os.rename("leased", "drop/leased")
+time.sleep(60)
+END
+writer=$!
+wait_for logged '"file":"leased"'
+wait_for rate_is 30.0
+reading 38 > drop/after-lease
+wait_for rate_is 38.0
 
 kill -TERM $follower
 wait $follower
