@@ -400,6 +400,40 @@ test "a steady stream of bad files doesn't delay a step" with scenarios {
   })
 }
 
+type JunkCount = Int where 0 <= it <= 30
+type Trouble = junk(JunkCount) | hang_folder | hang_file(JunkCount) | recover | restart
+type Troubles = List<Trouble> where it.size <= 10
+
+test "nothing in the drop folder stops the steps, or the stop" (troubles: Troubles) with scenarios {
+  at_plant(() => {
+    leave_pump_at(120)
+    arguments = plant.replace("--max-step 10", "--max-step 1")
+    var process = start_command(arguments)
+    wait(1s)
+
+    for trouble in troubles {
+      before = rate()
+      match trouble {
+        :junk(count) => for i in 0..=count { drop("{i}", "junk") }
+        :hang_folder => set_disk_fault(:stalled("drop"), optional: true)
+        :hang_file(i) => {
+          drop("{i}", "junk")
+          set_disk_fault(:stalled("drop/{i}"), optional: true)
+        }
+        :recover => set_disk_fault(:ok)
+        :restart => {
+          process.signal(:term)
+          expect process.wait_for_exit(1s) == 0
+          process = start_command(arguments)
+        }
+      }
+
+      // That's the time between steps, and two seconds for a call that gets no answer.
+      expect rate_after(7.5s) < before
+    }
+  })
+}
+
 test "readings that arrive while writes fail make one step, on the newest" with scenarios {
   at_plant(() => {
     _ = start()
