@@ -40,7 +40,9 @@
   each step.
 - Symbolic links, pipes and files of over 4,096 bytes in the drop folder are skipped.
 - Old readings that are found when the whole folder is looked through get one line in the log
-  between them. No step is taken during that look.
+  between them. The look goes from the last name to the first.
+- A file that can't be read within 2 seconds is skipped, and a drop folder that doesn't answer in
+  that time counts as missing. Listing it may take a minute. A step can be late by those times.
 - A half-written file is logged when it's closed, renamed in or found in such a look, and not at
   each write. A reading that's noticed twice running, with the same name and contents, is logged once,
   unless it came too early the first time and is accepted the second.

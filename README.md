@@ -38,7 +38,8 @@ CRC-32 (zlib's) of every byte before that line.
 
 Hidden files and subfolders are ignored. The folder has to be on a local disk, since Linux doesn't
 report what other machines write to a network share. The program never removes a reading, and it
-reads them all when it starts, which takes about 5 seconds for half a million.
+reads them all when it starts, which takes about 45 seconds for half a million. Steps and new
+readings don't wait for that.
 
 The command is command.json in the `--pump` folder, which has to exist. `latest_reading` is how the
 program remembers what it has used, and is absent until it has used a reading.
@@ -98,8 +99,9 @@ say what's written, and not what the pump does with it.
 
 ## What's only tested
 - That files are noticed and read, and that an accepted reading is kept until its step.
-- That a wait lasts `--step-every`, even amid bad files or with a log that nobody reads, and that
-  the program runs until it's signaled. So reaching the safe rate *on time* is only tested.
+- That a wait lasts about `--step-every`, even amid bad files, with a file or a drop folder that
+  doesn't answer, or with a log that nobody reads, and that the program runs until it's signaled. So
+  reaching the safe rate *on time* is only tested.
 - The options' names and defaults, the command file's name, and what's logged.
 - That the command file stays whole through crashes, power cuts and disk faults, on a simulated
   machine, and that a second copy can't command the same pump.

@@ -11,6 +11,8 @@ pub unique type Intake {
   // A file's name and contents. One delivery may be noticed several times, as it's written, closed
   // and given its mode, and those aren't worth logging as repeats.
   last_offered: (Text, List<u8>)? = none,
+  // A listing may have years of old readings, which get one line in the log between them.
+  old_files: Int = 0,
 }
 
 pub fn Intake.new(folder: Path) -> Intake { Intake { folder: DropFolder.new(folder) } }
@@ -33,14 +35,13 @@ pub spec fn is_fed_by_offers(was: Controller, state: Controller) -> Bool {
       })
 }
 
-// Takes in readings for `duration`, or until the task is canceled.
+// Takes in readings for `duration`, or until the task is canceled. The rest wait for the next call.
 pub fn Intake.collect(edit self, edit state: Controller, duration: Duration) {
   // Taking readings in never changes the rate. Only the next step can.
   claim state.command == old state.command and state.settings == old state.settings
   claim is_fed_by_offers(old state, state)
 
-  found = @folder.check_watch()
-  @take_in(edit state, found)
+  @folder.check_watch()
 
   deadline = Clock.monotonic() + duration
   while not tasks.is_canceled() {
@@ -48,35 +49,29 @@ pub fn Intake.collect(edit self, edit state: Controller, duration: Duration) {
 
     time_left = deadline - Clock.monotonic()
     if time_left <= 0s { return }
-    arrivals = @folder.wait(time_left)
-    @take_in(edit state, arrivals)
+    if @folder.next(time_left) is some(arrival) { @take_in(edit state, arrival) }
+
+    if @old_files > 0 and not @folder.has_unread() {
+      logging.info("old readings skipped", [("count", "{@old_files}")])
+      @old_files = 0
+    }
   }
 }
 
-fn Intake.take_in(edit self, edit state: Controller, arrivals: [Arrival]) {
+fn Intake.take_in(edit self, edit state: Controller, arrival: Arrival) {
   claim state.command == old state.command and state.settings == old state.settings
   claim is_fed_by_offers(old state, state)
 
-  // A listing may have years of old readings, which get one line in the log between them.
-  var old_files = 0
-  for arrival in arrivals {
-    invariant is_fed_by_offers(old state, state)
-
-    @offer_file(edit state, arrival) catch e {
-      if tasks.is_canceled() { return }
-      match e {
-        Refusal(:not_newer | :expired) if arrival.notice is :listed => old_files += 1
-        Refusal(refusal) => log_skipped(arrival.name, refusal.message)
-        Defect(:half_written) if arrival.notice is :changed => {}  // The rest may be on its way.
-        Defect(defect) => log_skipped(arrival.name, defect.message)
-        io.Error { reason: :is_folder, .. } => {}
-        io.Error(failure) => log_skipped(arrival.name, "it can't be read: {failure.reason}")
-      }
+  @offer_file(edit state, arrival) catch e {
+    if tasks.is_canceled() { return }
+    match e {
+      Refusal(:not_newer | :expired) if arrival.notice is :listed => @old_files += 1
+      Refusal(refusal) => log_skipped(arrival.name, refusal.message)
+      Defect(:half_written) if arrival.notice is :changed => {}  // The rest may be on its way.
+      Defect(defect) => log_skipped(arrival.name, defect.message)
+      io.Error { reason: :is_folder, .. } => {}
+      io.Error(failure) => log_skipped(arrival.name, "it can't be read: {failure.reason}")
     }
-  }
-
-  if old_files > 0 {
-    logging.info("old readings skipped", [("count", "{old_files}")])
   }
 }
 

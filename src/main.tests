@@ -343,7 +343,7 @@ test "while the drop folder's disk hangs the rate goes safe, and then it recover
 
     set_disk_fault(:stalled("drop"))
     drop("unreachable", "")
-    expect rate_after(6m) == 30 and times_logged(process, "the disk isn't answering") == 1
+    expect rate_after(6m) == 30 and times_logged(process, "can't watch for readings") == 1
 
     set_disk_fault(:ok)
     drop("second", calling_for(35))
@@ -397,6 +397,19 @@ test "a steady stream of bad files doesn't delay a step" with scenarios {
 
       expect rate() == Rate(expected)
     }
+  })
+}
+
+test "steps and new readings don't wait for a long listing to be read" with scenarios {
+  at_plant(() => {
+    leave_pump_at(40)
+    for i in 0..300 { drop("old{i}", calling_for(100, 1h)) }
+    process = start_command(plant + " --step-every 20ms")
+    expect rate_after(100ms) == 30
+    drop("new", calling_for(35))
+    expect rate_after(100ms) == 35 and times_logged(process, "old readings skipped") == 0
+    wait(5s)
+    expect times_logged(process, `"count":"300"`) == 1
   })
 }
 

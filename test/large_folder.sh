@@ -18,15 +18,18 @@ for i in range(count):
 END
 }
 
-wait_for_rate() {
+# wait_for TEXT FILE
+wait_for() {
   for _ in $(seq 600); do
-    if grep -qsF "\"strokes_per_minute\":$1" pump/command.json; then return; fi
+    if grep -qsF "$1" "$2"; then return; fi
     sleep 0.1
   done
-  echo "the rate never reached $1"
+  echo "$2 never had $1"
   tail log
   exit 1
 }
+
+wait_for_rate() { wait_for "\"strokes_per_minute\":$1" pump/command.json; }
 
 files=${FILES:-20000}
 mkdir drop pump
@@ -38,7 +41,7 @@ drop 1 1 33
 follower=$!
 trap 'kill -KILL $follower' EXIT
 wait_for_rate 33.0
-grep -qF "\"count\":\"$files\"" log
+wait_for "\"count\":\"$files\"" log
 
 kill -STOP $follower
 drop 20000 0 36
