@@ -105,6 +105,31 @@ test "deleting the lock file doesn't let a second copy in" with scenarios {
   })
 }
 
+// Puts a new folder in place of the pump's, with the same command, as a restore or a move would.
+fn replace_pump_folder() {
+  command = read_file("pump/command.json") else panic("there's no command")
+  main_host().run_function(() => io.remove_tree("pump") catch e { panic("{e}") })
+  write_file("pump/command.json", command)
+}
+
+test "a copy stops if another has taken over the pump's new folder" with scenarios {
+  at_plant(() => {
+    first = start()
+    replace_pump_folder()
+    second = start_command(plant.replace("--readings drop", "--readings other"))
+    for i in 1..=3 {
+      write_file("other/{i}", calling_for(100))
+      wait(5.1s)
+    }
+
+    expect rate() == 60
+    drop("low", calling_for(0))
+    expect rate_after(10s) == 60
+    expect first.exit_code() == 1 and second.exit_code() is none
+    expect times_logged(first, "another copy has taken over this pump") == 1
+  })
+}
+
 test "it won't start without the pump's folder" with scenarios {
   at_plant(() => {
     result = run_command(plant.replace("--pump pump", "--pump absent"))
