@@ -130,6 +130,60 @@ test "a copy stops if another has taken over the pump's new folder" with scenari
   })
 }
 
+type Meddling = replace_folder | delete_lock | start_copy | kill_newest | raise | lower
+type Meddlings = List<Meddling> where it.size <= 12
+
+// Each copy has analyzers of its own. The newest copy's call for more, and the oldest's for less,
+// so one that steps from a rate that the pump doesn't have would show.
+test "however many copies are started, the cap holds" (meddlings: Meddlings) with scenarios {
+  at_plant(() => {
+    var copies: List<(HostProcess, Text)> = [(start(), "drop")]
+    for index, meddling in meddlings {
+      before = rate()
+      copies.retain(((process, _)) => process.exit_code() is none)
+      match meddling {
+        :replace_folder => replace_pump_folder()
+        :delete_lock => scenarios.remove_file("pump/.lock")
+        :start_copy => {
+          write_file("drop{index}/.keep", "")
+          copies.push((start_command(plant.replace("drop", "drop{index}")), "drop{index}"))
+        }
+        :kill_newest => if copies.pop() is some((process, _)) { process.signal(:kill) }
+        :raise => if copies.last() is some((_, folder)) {
+          write_file("{folder}/{index}", calling_for(100))
+        }
+        :lower => if copies.first() is some((_, folder)) {
+          write_file("{folder}/{index}", calling_for(0))
+        }
+      }
+
+      expect (rate_after(6s) - before).abs() <= 10
+    }
+  })
+}
+
+test "a copy stops if the pump's new folder has a rate that it didn't write" with scenarios {
+  at_plant(() => {
+    process = start()
+    replace_pump_folder()
+    leave_pump_at(90)
+    drop("low", calling_for(0))
+    expect rate_after(10s) == 90 and process.exit_code() == 1
+  })
+}
+
+test "a copy carries on in the pump's new folder, and locks it" with scenarios {
+  keeps_command = each(true, false)
+  at_plant(() => {
+    _ = start()
+    replace_pump_folder()
+    if not keeps_command { scenarios.remove_file("pump/command.json") }
+    drop("high", calling_for(100))
+    expect rate_after(5s) == 40
+    expect run_command(plant) == refusal("another copy is already commanding this pump")
+  })
+}
+
 test "it won't start without the pump's folder" with scenarios {
   at_plant(() => {
     result = run_command(plant.replace("--pump pump", "--pump absent"))
