@@ -22,8 +22,9 @@ That reading calls for 82.4 strokes a minute, so the rate goes one capped step, 
 
 It logs each computed rate, capped step and skipped reading to standard error, as lines of JSON. A
 log that nobody reads doesn't hold up the pump: after a megabyte, lines are counted and dropped. It
-exits with 0 at SIGTERM, SIGINT or SIGHUP, 1 if it can't start, and 2 for a wrong option. **While
-it isn't running, the command stays as it was,** so have a supervisor restart it.
+exits with 0 at SIGTERM, SIGINT or SIGHUP, 1 if it can't start or the pump is taken over, and 2 for
+a wrong option. **While it isn't running, the command stays as it was,** so have a supervisor
+restart it.
 
 ## The files
 A reading has these five lines, in this order, each ending in LF or CR LF. The time is RFC 3339.
@@ -104,7 +105,7 @@ say what's written, and not what the pump does with it.
   reaching the safe rate *on time* is only tested.
 - The options' names and defaults, the command file's name, and what's logged.
 - That the command file stays whole through crashes, power cuts and disk faults, on a simulated
-  machine, and that a second copy can't command the same pump.
+  machine, and that two copies don't both command the pump, even if its folder is replaced.
 - The whole program against a plain model, with restarts and power cuts.
 
 The options' ranges, and the saved rate's, are checked when the program starts.

@@ -1,13 +1,22 @@
-// The loop that steps the rate and sends it to the pump, until the task is canceled.
+// The loop that steps the rate and sends it to the pump, until the task is canceled or the pump is
+// taken over.
+import io
 import logging
 import tasks
 import ./command_file { Command }
 import ./controller { Controller, Step }
 import ./drop_folder { DropFolder }
 import ./intake { Intake }
+import ./pump_lock { PumpLock }
 import ./reading
 
-pub fn run(edit state: Controller, readings: Path, pump_folder: Path, step_every: Duration) {
+pub fn run(
+  edit state: Controller,
+  readings: Path,
+  pump_folder: Path,
+  step_every: Duration,
+  edit lock: PumpLock,
+) {
   proved require state.waiting is none
   spec settings = (old state).settings
   spec limits = settings.limits
@@ -91,7 +100,7 @@ pub fn run(edit state: Controller, readings: Path, pump_folder: Path, step_every
   }
 
   var inbox = Intake.new(readings)
-  var is_sent = send(pump_folder, state.command), was_stale = false
+  var is_sent = send(pump_folder, state.command, edit lock), was_stale = false
   loop {
     invariant last send(_, previous) returned is_written
       and previous == state.command
@@ -108,17 +117,21 @@ pub fn run(edit state: Controller, readings: Path, pump_folder: Path, step_every
     // After a failed write, the pump may have either rate. Any further step could be two caps away
     // from it, so the same command is sent until it gets through.
     if is_sent { log_step(state.step(time) else continue) }
-    is_sent = send(pump_folder, state.command)
+    is_sent = send(pump_folder, state.command, edit lock)
   }
 }
 
 // Returns whether the command is sure to be in the file.
-fn send(pump_folder: Path, command: Command) -> Bool {
+fn send(pump_folder: Path, command: Command, edit lock: PumpLock) -> Bool {
   claim before command_file.save(folder, saved) { folder == pump_folder and saved == command }
-  claim command_file.save called
-  claim result == command_file.save returned _
+  claim before command_file.save(_, _) { last PumpLock.confirm(_, command) returned _ }
+  claim command_file.save called or PumpLock.confirm failed
+  claim if succeeds { result == command_file.save returned _ }
 
-  command_file.save(pump_folder, command) catch e {
+  {
+    lock.confirm(command)
+    command_file.save(pump_folder, command)
+  } catch io.Error(e) {
     if not tasks.is_canceled() {
       logging.error("can't write the command", [("reason", "{e}")])
     }
@@ -126,6 +139,7 @@ fn send(pump_folder: Path, command: Command) -> Bool {
     return false
   }
 
+  lock.note_saved(command)
   true
 }
 

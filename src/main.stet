@@ -13,6 +13,7 @@ import ./follower
 import ./intake
 import ./json_log { Backlog, JsonLog }
 import ./pump { Limits }
+import ./pump_lock { PumpLock, TakenOver }
 import ./reading { Measure }
 
 // Nothing reaches the command file but the loop's commands, so the loop's claims cover them all.
@@ -83,7 +84,9 @@ fn serve(options: Options) -> u8 {
   }
 
   // A rate that was read before the lock could be another copy's old one.
-  claim before command_file.load(_) { io.lock returned _ and io.lock never failed }
+  claim before command_file.load(_) {
+    last PumpLock.acquire(locked) returned _ and locked == options.pump.path()
+  }
 
   // It starts within a step of the rate that's saved in the pump's folder, and keeps the saved
   // reading's time and what's left of its timeout.
@@ -111,12 +114,7 @@ fn serve(options: Options) -> u8 {
     )
   }
 
-  // Two copies would each step from a rate of their own. The file's lock also works across
-  // machines, and the folder's still holds if someone deletes that file.
-  _locks = (
-    io.lock("{pump_folder}/.lock", 0s),
-    io.lock("{pump_folder}/", 0s),
-  ) catch io.Error { reason: :busy, .. } {
+  var lock = PumpLock.acquire(pump_folder) catch io.Error { reason: :busy, .. } {
     return refuse_to_start("another copy is already commanding this pump")
   }
 
@@ -138,10 +136,14 @@ fn serve(options: Options) -> u8 {
     logging.info("started", [("rate", "{state.command.strokes_per_minute}")])
     _ = sockets.until_signal([:int, :term, :hup], 5s, () => {
       tasks.cancel_when(
-        () => follower.run(edit state, readings, pump_folder, options.step_every),
+        () => follower.run(edit state, readings, pump_folder, options.step_every, edit lock),
         json_log.keep_flushing,
       )
-    })
+    }) catch TakenOver(_) {
+      logging.error("another copy has taken over this pump, or its command was replaced")
+      json_log.finish()
+      return 1
+    }
 
     logging.info("stopped")
     json_log.finish()

@@ -79,11 +79,17 @@ mv drop archive; mkdir drop
 reading 36 > drop/after-move
 wait_for rate_is 36.0
 
+echo "The pump's folder may be replaced, even by one that has the old lock file."
+mv pump old-pump; mkdir pump; mv old-pump/.lock old-pump/command.json pump
+reading 37 > drop/after-replacement
+wait_for rate_is 37.0
+if flock -n pump true; then echo "the new folder isn't locked"; exit 1; fi
+
 echo "After a kill, it carries on from the same rate, and goes safe without readings."
 kill -KILL $follower
 wait $follower || test $? = 137
 start --stale-after 1s
-logged '"msg":"started","rate":"36.0"'
+logged '"msg":"started","rate":"37.0"'
 wait_for rate_is 30.0
 if logged "rate computed"; then cat log; exit 1; fi
 
