@@ -464,6 +464,34 @@ test "setting the clock back doesn't put off the stale timeout" with scenarios {
   })
 }
 
+test "a restart doesn't halt the move to the safe rate if an analyzer runs fast" with scenarios {
+  at_plant(() => {
+    leave_pump_at(70)
+    drop("fast", calling_for(70, -4m))
+    process = start()
+    expect rate_after(305s) == 50
+    process.signal(:kill)
+    _ = start()
+    expect rate_after(10s) == 30
+  })
+}
+
+test "restarts don't put off the stale timeout after the clock is set back" with scenarios {
+  at_plant(() => {
+    drop("good", calling_for(38))
+    var process = start()
+    expect rate_after(5s) == 38
+    move_clock(-24h)
+    for _ in 0..3 {
+      process.signal(:kill)
+      process = start()
+      wait(4m)
+    }
+
+    expect rate() == 30
+  })
+}
+
 test "a steady stream of bad files doesn't delay a step" with scenarios {
   at_plant(() => {
     leave_pump_at(70)
