@@ -582,7 +582,8 @@ type Event =
 
 type Events = List<Event> where it.size <= 25
 
-// The model is written from SPEC.md and README.md, and shares no code with the program.
+// The model is written from SPEC.md and README.md, and shares no code with the program. A restart
+// changes nothing in it.
 test "it matches a plain model" (events: Events) with scenarios {
   at_plant(() => {
     arguments = plant + " --step-every 1s --stale-after 200s"
@@ -596,7 +597,7 @@ test "it matches a plain model" (events: Events) with scenarios {
       var target: Int? = none, seconds = 1
       match event {
         :report(ppb, gap, age, is_whole) => {
-          taken = now - Int(age).abs()
+          taken = now - Int(age)
           residual = Measure(reading.Thousandths.units(30_000 - 100 * gap))
           file = samples.file(began + taken * 1s, Measure(ppb), residual, 60)
           drop("{index}", if is_whole { file } else { file.first_bytes(Int(ppb) % file.size) })
@@ -614,7 +615,6 @@ test "it matches a plain model" (events: Events) with scenarios {
           process = start_command(arguments)
           wait(500ms)
           now += 1
-          if latest is some(used) { stale_at = used + 200 }
         }
       }
 
