@@ -28,9 +28,9 @@
 - The command file is only read at the start. An edit while the program runs is overwritten by the
   next step, which doesn't start from it.
 - If new limits are within a step of the current rate, the first command moves to the nearer one.
-- A restart doesn't renew the stale timeout, which then counts from the date of the latest reading
-  used. If the command file names none, readings are stale from the start. If that date is still
-  ahead of the clock, the timeout counts from the restart.
+- A restart doesn't renew the stale timeout, which still counts from the arrival of the latest
+  reading used, or from its date if the command file has no `received_at`. If the file has neither
+  time, or the time is ahead of the clock, readings are stale from the start.
 - If the clocks were wrongly set ahead and are put back, true readings are skipped as older, and the
   rate goes to the safe rate. To recover, stop the program and delete `latest_reading` from
   command.json.

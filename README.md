@@ -42,10 +42,11 @@ report what other machines write to a network share. The program never removes a
 reads them all when it starts, which takes about 45 seconds for half a million. Steps and new
 readings don't wait for that.
 
-The command is command.json in the `--pump` folder, which has to exist. `latest_reading` is how the
-program remembers what it has used, and is absent until it has used a reading.
+The command is command.json in the `--pump` folder, which has to exist. The two times are how the
+program remembers the date of the last reading that it used, and when that arrived. They're absent
+until it has used one.
 
-    {"strokes_per_minute":40.0,"latest_reading":"2027-01-07T08:00:00.000Z"}
+    {"strokes_per_minute":40.0,"latest_reading":"2027-01-07T08:00:00.000Z","received_at":"2027-01-07T08:00:02.000Z"}
 
 ## The rate
     dose, in mg/L      = ratio × oxygen_ppb / 1000 + gain × (setpoint − residual_ppm), or 0 if that's less
@@ -81,8 +82,9 @@ has the open questions and the finer rules.
 - Parsing a file, judging its reading and working out a step never crash the program.
 
 **The timeout**
-- Only an accepted reading moves the timeout. A restart keeps the time of the latest reading used,
-  and counts the timeout from it, or from the restart if that time is still ahead.
+- Only an accepted reading moves the timeout. Each command is saved with the time at which its
+  reading was accepted, and a restart counts the timeout from that. If that time is still ahead, the
+  timeout is over.
 - Each wait for readings is followed by one step, at the clock's time, or by another try at a failed
   write, unless the program is stopping. What the step decides is sent before the next wait. After
   the timeout, each step gets a whole cap closer to the safe rate, or reaches it.

@@ -4,8 +4,13 @@ import io
 import json { Json }
 import ./dose { Rate }
 
-// What the pump is told, and the time of the latest reading that has gone into it.
-pub data Command { strokes_per_minute: Rate, latest_reading: Moment? = none }
+// What the pump is told, and the latest reading that has gone into it.
+pub data Command {
+  strokes_per_minute: Rate,
+  latest_reading: Moment? = none,  // Its date, by the analyzer's clock.
+  received_at: Moment? = none,     // When it arrived, by this machine's.
+}
+
 pub Command is Json { is_saved = true }
 
 pub fn path_in(folder: Path) -> Path { "{folder}/command.json" }

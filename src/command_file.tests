@@ -4,9 +4,15 @@ import time
 with Fs, Disk, FileInfo, FileControl = FakeDisk.new()
 
 test "the file has the form that README.md gives" {
-  save(".", Command { strokes_per_minute: 40, latest_reading: time.parse("2027-01-07T08:00:00Z") })
+  save(".", Command {
+    strokes_per_minute: 40,
+    latest_reading: time.parse("2027-01-07T08:00:00Z"),
+    received_at: time.parse("2027-01-07T08:00:02Z"),
+  })
+
   expect io.read_text("command.json")
-    == `{"strokes_per_minute":40.0,"latest_reading":"2027-01-07T08:00:00.000Z"}`
+    == `{"strokes_per_minute":40.0,"latest_reading":"2027-01-07T08:00:00.000Z",`
+      + `"received_at":"2027-01-07T08:00:02.000Z"}`
 }
 
 // If a time lost its microseconds, the reading would look new again after a restart.
@@ -18,6 +24,12 @@ test "a command is loaded exactly as it was saved" {
 
   save(".", command)
   expect load(".") == command
+}
+
+test "a command that doesn't say when its reading arrived is loaded" {
+  io.save("command.json", `{"strokes_per_minute":40.0,"latest_reading":"2027-01-07T08:00:00.000Z"}`)
+  expect load(".")
+    == Command { strokes_per_minute: 40, latest_reading: time.parse("2027-01-07T08:00:00Z") }
 }
 
 test "a missing file is told apart from a damaged one" {

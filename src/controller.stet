@@ -10,15 +10,17 @@ pub data Settings { limits: Limits, dosing: Dosing, stale_after: Duration } wher
 // the monotonic one, so that setting the clock can't put it off.
 pub data Now { wall: Moment, monotonic: MonotonicTime }
 
+pub data Received { sample: Reading, at: Moment }
+
 pub type Controller {
   pub readonly settings: Settings,
   pub readonly command: Command,
   // The newest reading that has arrived since the last step.
-  pub readonly waiting: Reading? = none,
+  pub readonly waiting: Received? = none,
   pub readonly stale_at: MonotonicTime,
 }
   claim @settings.limits.allows(@command.strokes_per_minute)
-  claim if @waiting is some(sample) { is_later(sample.taken_at, @command.latest_reading) }
+  claim if @waiting is some(next) { is_later(next.sample.taken_at, @command.latest_reading) }
   claim every method {
     @settings == old @settings
       and @settings.limits.is_within_cap(
@@ -59,11 +61,11 @@ pub fn Controller.new(settings: Settings, now: Now) -> Controller {
 // The limits have been changed, and no one step can bring the pump's rate within them.
 pub data OutOfReach { rate: Rate, step_needed: Rate }
 
-// Whether the timeout counts from the date of the saved reading, or from now if that's still ahead.
-// With no such reading, it has run out already.
+// Whether the timeout counts from the saved reading's arrival, or from its date if that's all that
+// was saved. If there's no telling how long ago that was, it has run out already.
 pub spec fn Controller.keeps_timeout(self, saved: Command, now: Now) -> Bool {
-  if saved.latest_reading is some(taken_at) {
-    @stale_at == now.monotonic + (@settings.stale_after - max(now.wall - taken_at, 0s))
+  if (saved.received_at else saved.latest_reading) is some(since) and since <= now.wall {
+    @stale_at == now.monotonic + (@settings.stale_after - (now.wall - since))
   } else {
     @stale_at <= now.monotonic
   }
@@ -78,6 +80,7 @@ pub fn Controller.resume(settings: Settings, saved: Command, now: Now) -> Contro
     result.settings == settings
       and result.command.strokes_per_minute == limits.nearest(saved.strokes_per_minute)
       and result.command.latest_reading == saved.latest_reading
+      and result.command.received_at == saved.received_at
       and result.waiting is none
       and result.stale_at <= now.monotonic + settings.stale_after
       and result.keeps_timeout(saved, now)
@@ -89,11 +92,11 @@ pub fn Controller.resume(settings: Settings, saved: Command, now: Now) -> Contro
     fail OutOfReach { rate: saved.strokes_per_minute, step_needed }
   }
 
-  // The timeout doesn't start over, or frequent restarts could keep it from ever running out. The
-  // latest reading may be dated ahead of the clock, which earns it no extra time.
-  time_left = match saved.latest_reading {
-    some(taken_at) => settings.stale_after - max(now.wall - taken_at, 0s)
-    none => 0s
+  // The timeout doesn't start over, or frequent restarts could keep it from ever running out. An
+  // arrival that's still ahead means that the clock was set back, by nobody knows how much.
+  time_left = match saved.received_at else saved.latest_reading {
+    some(since) if since <= now.wall => settings.stale_after - (now.wall - since)
+    else => 0s
   }
 
   Controller {
@@ -104,7 +107,7 @@ pub fn Controller.resume(settings: Settings, saved: Command, now: Now) -> Contro
 }
 
 fn Controller.refusal(self, sample: Reading, now: Moment) -> Refusal? {
-  newest = if @waiting is some(other) { other.taken_at } else { @command.latest_reading }
+  newest = if @waiting is some(other) { other.sample.taken_at } else { @command.latest_reading }
   if newest is some(taken_at) and sample.taken_at <= taken_at { return :not_newer }
   if now - sample.taken_at > @settings.stale_after { return :expired }
   if sample.taken_at - now > @settings.stale_after { return :in_the_future }
@@ -115,10 +118,11 @@ fn Controller.refusal(self, sample: Reading, now: Moment) -> Refusal? {
 pub fn Controller.offer(edit self, sample: Reading, now: Now) {
   claim succeeds
     == (is_later(sample.taken_at, old @command.latest_reading)
-      and is_later(sample.taken_at, old @waiting?.taken_at)
+      and is_later(sample.taken_at, old @waiting?.sample.taken_at)
       and -@settings.stale_after <= now.wall - sample.taken_at <= @settings.stale_after)
   claim if succeeds {
-    @waiting == sample and @stale_at == now.monotonic + @settings.stale_after
+    @waiting == Received { sample, at: now.wall }
+      and @stale_at == now.monotonic + @settings.stale_after
   }
 
   claim @command == old @command
@@ -128,7 +132,7 @@ pub fn Controller.offer(edit self, sample: Reading, now: Now) {
   claim never panics
 
   if @refusal(sample, now.wall) is some(reason) { fail reason }
-  @waiting = sample
+  @waiting = Received { sample, at: now.wall }
   @stale_at = now.monotonic + @settings.stale_after
 }
 
@@ -144,14 +148,16 @@ pub fn Controller.step(edit self, now: MonotonicTime) -> Step? {
     pump.distance(@command.strokes_per_minute, limits.safe_rate)
         == max(pump.distance(was.strokes_per_minute, limits.safe_rate) - limits.max_step.units, 0)
       and @command.latest_reading == was.latest_reading
+      and @command.received_at == was.received_at
   }
 
   // Until then, only a reading moves the rate, and each does so once.
   claim if now < @stale_at {
-    if old @waiting is some(sample) {
+    if old @waiting is some(Received { sample, at }) {
       target = limits.nearest(@settings.dosing.wanted_rate(sample))
       @command.strokes_per_minute == limits.step_toward(was.strokes_per_minute, target)
         and @command.latest_reading == sample.taken_at
+        and @command.received_at == at
     } else {
       @command == was
     }
@@ -168,9 +174,10 @@ pub fn Controller.step(edit self, now: MonotonicTime) -> Step? {
   }
 
   used = try waiting
-  wanted = @settings.dosing.wanted_rate(used)
-  @command.latest_reading = used.taken_at
-  @move_toward(@settings.limits.nearest(wanted), :reading(used, wanted))
+  wanted = @settings.dosing.wanted_rate(used.sample)
+  @command.latest_reading = used.sample.taken_at
+  @command.received_at = used.at
+  @move_toward(@settings.limits.nearest(wanted), :reading(used.sample, wanted))
 }
 
 fn Controller.move_toward(edit self, target: Rate, cause: Cause) -> Step {

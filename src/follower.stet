@@ -47,11 +47,13 @@ pub fn run(
         and if now >= stepped.stale_at {
           next.strokes_per_minute == limits.step_toward(from, limits.safe_rate)
             and next.latest_reading == previous.latest_reading
+            and next.received_at == previous.received_at
         } else {
-          any Controller.offer(_, sample, _) returned _ {
+          any Controller.offer(_, sample, arrival) returned _ {
             target = limits.nearest(settings.dosing.wanted_rate(sample))
             next.strokes_per_minute == limits.step_toward(from, target)
               and next.latest_reading == sample.taken_at
+              and next.received_at == arrival.wall
               and controller.is_later(sample.taken_at, previous.latest_reading)
           }
         }

@@ -2,7 +2,7 @@
 import io
 import logging
 import tasks
-import ./controller { Controller, Now, Refusal }
+import ./controller { Controller, Now, Received, Refusal }
 import ./drop_folder { Arrival, DropFolder }
 import ./reading { Defect }
 
@@ -28,7 +28,9 @@ pub fn now() -> Now {
 pub spec fn is_fed_by_offers(was: Controller, state: Controller) -> Bool {
   (state.waiting is none
       or state.waiting == was.waiting
-      or any Controller.offer(_, sample, _) returned _ { state.waiting == sample })
+      or any Controller.offer(_, sample, time) returned _ {
+        state.waiting == Received { sample, at: time.wall }
+      })
     and (state.stale_at == was.stale_at
       or any Controller.offer(_, _, time) returned _ {
         state.stale_at == time.monotonic + was.settings.stale_after
@@ -86,7 +88,7 @@ fn Intake.offer_file(edit self, edit state: Controller, arrival: Arrival) {
   @last_offered = (arrival.name, contents)
 
   // A repeat is still offered, since the clock may have caught up with its date.
-  replaced = state.waiting?.taken_at
+  replaced = state.waiting?.sample.taken_at
   state.offer(sample, now()) catch refusal {
     if is_repeat { return }
     fail refusal

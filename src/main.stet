@@ -89,7 +89,7 @@ fn serve(options: Options) -> u8 {
   }
 
   // It starts within a step of the rate that's saved in the pump's folder, and keeps the saved
-  // reading's time and what's left of its timeout.
+  // reading's times and what's left of its timeout.
   claim before follower.run(start, _, pump_path, _) {
     limits = start.settings.limits
     last command_file.load(loaded_from) returned found
@@ -98,10 +98,12 @@ fn serve(options: Options) -> u8 {
       and if found is some(previous) {
         limits.is_within_cap(previous.strokes_per_minute, start.command.strokes_per_minute)
           and start.command.latest_reading == previous.latest_reading
+          and start.command.received_at == previous.received_at
           and start.keeps_timeout(previous, now)
       } else {
         start.command.strokes_per_minute == options.safe_rate
           and start.command.latest_reading is none
+          and start.command.received_at is none
           and start.stale_at == now.monotonic + options.stale_after
       }
   }
