@@ -47,4 +47,6 @@ def check_log(room):
     ], (room, messages)
 
 
-check_log(300)
+# The disk may fill at any point in a line. The command's file needs the first 30 bytes.
+for room in range(30, 600, 27):
+    check_log(room)
