@@ -49,6 +49,8 @@
 - A reading may begin with a byte order mark, and its values may have a plus sign or an exponent.
 - Once a log line is dropped, so are the rest until the reader has caught up, and then one line says
   how many. At a signal, the program waits up to a second for the reader.
+- After a log line fails to be written, it's tried again on a new line. That leaves a blank line
+  before it, or the part that got through.
 - The program locks the `--pump` folder, and the file .lock in it, for as long as it runs. If the
   folder is replaced, it locks the new one before its next write. It exits instead if another copy
   got there first, or if the command there isn't its own, and a restart carries on from that one.

@@ -21,9 +21,11 @@ That reading calls for 82.4 strokes a minute, so the rate goes one capped step, 
 `--help` lists the options. To change one, restart the program, which carries on from the same rate.
 
 It logs each computed rate, capped step and skipped reading to standard error, as lines of JSON. A
-log that nobody reads doesn't hold up the pump: after a megabyte, lines are counted and dropped. It
-exits with 0 at SIGTERM, SIGINT or SIGHUP, 1 if it can't start or the pump is taken over, and 2 for
-a wrong option. **While it isn't running, the command stays as it was,** so have a supervisor
+log that nobody reads, or whose disk is full, doesn't hold up the pump: after a megabyte, lines are
+counted and dropped.
+
+It exits with 0 at SIGTERM, SIGINT or SIGHUP, 1 if it can't start or the pump is taken over, and 2
+for a wrong option. **While it isn't running, the command stays as it was,** so have a supervisor
 restart it.
 
 ## The files

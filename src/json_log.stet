@@ -69,10 +69,20 @@ fn JsonLog.write_unsent(edit self) {
     return
   }
 
-  match Net.write_some(stream, @unsent) {
-    :sent(count) => @unsent.remove_range(0, count)
-    :closed | :secured => @unsent.clear()
+  // A write that fails doesn't say how far it got. So each has one line, which is tried again from
+  // the start of a new one. A full disk may get room, and a named pipe a new reader.
+  var done = 0
+  while @unsent[done..].find('\n') is some(end) {
+    :sent(count) = Net.write_some(stream, @unsent[done..=done + end]) else {
+      if end > 0 { @unsent.insert(done, '\n') }
+      break
+    }
+
+    done += count
+    if count <= end { break }
   }
+
+  @unsent.remove_range(0, done)
 }
 
 // Runs until its task is canceled.

@@ -35,7 +35,12 @@ def check_log(room):
         program.terminate()
         assert program.wait() == 0
 
-    messages = [json.loads(line)["msg"] for line in (home / "log").read_text().splitlines()]
+    # The line that was cut off is written again, in full.
+    text = (home / "log").read_text()
+    start = text.rfind("\n", 0, room) + 1
+    assert text[room:].startswith("\n" + text[start:room]), (room, text)
+
+    messages = [json.loads(line)["msg"] for line in (text[:start] + text[room + 1 :]).splitlines()]
     assert messages == [
         "started",
         "watching for readings",
@@ -47,6 +52,7 @@ def check_log(room):
     ], (room, messages)
 
 
-# The disk may fill at any point in a line. The command's file needs the first 30 bytes.
-for room in range(30, 600, 27):
+# The disk may fill at any point in a line. The command's file needs 30 bytes, and the steps' lines
+# come to about 550.
+for room in range(30, 520, 17):
     check_log(room)
