@@ -572,6 +572,29 @@ test "readings that arrive while writes fail make one step, on the newest" with 
   })
 }
 
+// NOTES.md asks the owner about this.
+test "a command that couldn't be written is still sent once its reading is stale" with scenarios {
+  at_plant(() => {
+    _ = start()
+    drop("high", calling_for(100))
+    set_disk_fault(:full)
+    expect rate_after(10m) == 30
+    set_disk_fault(:ok)
+    expect [rate_after(5s), rate_after(5s)] == [40, 30]
+  })
+}
+
+test "once the pump's disk stops hanging, steps carry on within the cap" with scenarios {
+  at_plant(() => {
+    leave_pump_at(70)
+    _ = start()
+    set_disk_fault(:stalled("pump"))
+    expect rate_after(10m) == 70
+    set_disk_fault(:ok)
+    expect [rate_after(1s), rate_after(5s)] == [60, 50]
+  })
+}
+
 // The residual is this many tenths of a ppm below its setpoint.
 type Gap = Int where -20 <= it <= 20
 
