@@ -11,6 +11,18 @@
 - **Is a reading with an implausible date valid?** Not here, if it's further from this machine's
   clock than the stale timeout. One from next year would lock out every true reading, and one from
   yesterday would dose for water that's long gone.
+- **Does the pump controller go safe by itself?** It has to, if the program is down or the `--pump`
+  disk hangs, since the last command then stands. The file isn't rewritten while the rate holds, so
+  the controller can't tell from its age. Rewriting it at each step would let it, at some wear.
+- **Should a step start from a command that was edited by hand?** It starts from the program's own
+  rate, so the pump may see a jump of more than the cap. The same goes for deleting command.json
+  before a restart. The program could stop when it finds an edit, but then a bad one would stand.
+- **When did a file that's found in the folder arrive?** It counts as arriving when it's read. So a
+  restart can use a reading that was refused earlier as dated too far ahead, if the clock has caught
+  up. File times could rule that out, but copying tools set those too.
+- **Should a command that couldn't be written be given up once its reading is stale?** It's still
+  sent first, since the pump may have it already. So the rate can go one step away from the safe
+  rate before it turns back. The alternative is to send whichever of the two is nearer the safe one.
 
 ## Rules that must always hold
 1. The pump is never told to run below its minimum or above its maximum.
@@ -18,7 +30,7 @@
 3. A reading file that's half-written or fails its checksum never changes the rate.
 4. A reading that's no newer than the latest one used never changes the rate, even after a restart.
 5. When no valid reading arrives within the stale timeout, the rate moves to the safe rate, a capped
-   step at a time. Bad files don't put that off.
+   step at a time. Bad files and restarts don't put that off.
 6. More oxygen never calls for less sulfite, and a higher residual never calls for more.
 7. The pump controller never sees a half-written command.
 
@@ -40,9 +52,12 @@
   each step.
 - Symbolic links, pipes and files of over 4,096 bytes in the drop folder are skipped.
 - Old readings that are found when the whole folder is looked through get one line in the log
-  between them. The look goes from the last name to the first.
+  between them. The look goes from the last name to the first. It also follows a flood of more files
+  than Linux will report, and a reading that lands in that flood waits for its turn in the look.
 - A file that can't be read within 2 seconds is skipped, and a drop folder that doesn't answer in
   that time counts as missing. Listing it may take a minute. A step can be late by those times.
+  A disk that hangs just as the program starts, or while the watch itself is using it, can still
+  stall the program.
 - A half-written file is logged when it's closed, renamed in or found in such a look, and not at
   each write. A reading that's noticed twice running, with the same name and contents, is logged once,
   unless it came too early the first time and is accepted the second.

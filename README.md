@@ -68,8 +68,9 @@ has the open questions and the finer rules.
 **The command**
 - Every command that's written is within the pump's minimum and maximum.
 - Every command is within the cap of the one before it, and a run's first is within the cap of the
-  one that it loaded. After a failed write, only that same command is written next.
-- From a run's first command on, there are just two reasons for a change. Once the timeout is over,
+  one that it loaded. After a failed write, only that same command is written next, even if the
+  timeout has run out meanwhile.
+- From a run's first command on, there are just two reasons for a new one. Once the timeout is over,
   it's a step toward the safe rate. Until then, it's a step toward what an accepted reading calls
   for, and that reading is newer than the last one used. A step goes as far as the cap lets it.
 - The command is only written by an atomic, durable save, and its JSON reads back as exactly that
@@ -114,4 +115,4 @@ say what's written, and not what the pump does with it.
 
 The options' ranges, and the saved rate's, are checked when the program starts.
 
-The scripts in test/ run the built program with real files and signals, and need python3.
+The scripts in test/ run the built program with real files and signals, and need python3 and flock.
