@@ -1,28 +1,7 @@
 # Notes
 
 ## Open questions
-- **What do the analyzers and the pump controller speak?** The spec gives no formats or units, so
-  README.md defines them. Check them against the real equipment.
-- **Is the dose formula the plant's?** It's the oxygen demand plus a share of the residual's gap,
-  with no integral term. So blowdown makes the residual settle a little below its setpoint.
-- **Which wins if new pump limits are more than one step away from the current rate?** No command
-  could keep both rule 1 and rule 2, so the program refuses to start. An operator who wants the jump
-  starts it once with a larger cap.
-- **Is a reading with an implausible date valid?** Not here, if it's further from this machine's
-  clock than the stale timeout. One from next year would lock out every true reading, and one from
-  yesterday would dose for water that's long gone.
-- **Does the pump controller go safe by itself?** It has to, if the program is down or the `--pump`
-  disk hangs, since the last command then stands. The file isn't rewritten while the rate holds, so
-  the controller can't tell from its age. Rewriting it at each step would let it, at some wear.
-- **Should a step start from a command that was edited by hand?** It starts from the program's own
-  rate, so the pump may see a jump of more than the cap. The same goes for deleting command.json
-  before a restart. The program could stop when it finds an edit, but then a bad one would stand.
-- **When did a file that's found in the folder arrive?** It counts as arriving when it's read. So a
-  restart can use a reading that was refused earlier as dated too far ahead, if the clock has caught
-  up. File times could rule that out, but copying tools set those too.
-- **Should a command that couldn't be written be given up once its reading is stale?** It's still
-  sent first, since the pump may have it already. So the rate can go one step away from the safe
-  rate before it turns back. The alternative is to send whichever of the two is nearer the safe one.
+None.
 
 ## Rules that must always hold
 1. The pump is never told to run below its minimum or above its maximum.
@@ -31,22 +10,41 @@
 4. A reading that's no newer than the latest one used never changes the rate, even after a restart.
 5. When no valid reading arrives within the stale timeout, the rate moves to the safe rate, a capped
    step at a time. Bad files and restarts don't put that off.
-6. More oxygen never calls for less sulfite, and a higher residual never calls for more.
+6. With the same trim, more oxygen never calls for less sulfite, and a higher residual never calls
+   for more.
 7. The pump controller never sees a half-written command.
+8. The trim stays within its limit, and never winds up: no reading raises it when the pump can't
+   give more, or lowers it when the pump can't give less.
+9. Only a reading that's used teaches the trim, and only once, whatever the crashes, restarts or
+   failed writes.
+10. The pump's limits, the cap and the move to the safe rate hold whatever the trim.
 
 ## Other rules
 - With no command file, the first command is the safe rate. A damaged one stops the program from
   starting, since the size of the first step would be unknown.
 - The command file is only read at the start. An edit while the program runs is overwritten by the
-  next step, which doesn't start from it.
+  next step, which doesn't start from it, so the pump may see a jump of more than the cap. So may
+  deleting the file before a restart, which also loses the trim.
 - If new limits are within a step of the current rate, the first command moves to the nearer one.
+  If they're further, the program refuses to start. To make the jump, start it once with a larger
+  cap.
+- A command that couldn't be written is still sent once its reading is stale, with the trim that it
+  learned. So the rate can go one step away from the safe rate before it turns back.
+- A file that's found in the folder counts as arriving when it's read. So a restart can use a
+  reading that was refused earlier as dated too far ahead, if the clock has caught up.
 - A restart doesn't renew the stale timeout, which still counts from the arrival of the latest
   reading used, or from its date if the command file has no `received_at`. If the file has neither
   time, or the time is ahead of the clock, readings are stale from the start.
 - If the clocks were wrongly set ahead and are put back, true readings are skipped as older, and the
   rate goes to the safe rate. To recover, stop the program and delete `latest_reading` from
-  command.json.
+  command.json. The trim is kept, and the next reading counts as the first ever used.
 - Of two readings with the same time, the first to be read is used.
+- For learning, what a reading calls for is the rate to the nearest tenth, before the pump's limits
+  and the cap. It's `wanted` in the log.
+- A saved trim that's cut to the limit at a start doesn't warn that it's at its limit. A reading
+  that takes the trim from one limit straight to the other does.
+- The command and the log give the trim with all nine decimals. A saved trim that needs more, or is
+  beyond about 9 billion, counts as a damaged command.
 - With no flow, the rate goes to the pump's minimum, which only stops the pump if it's 0.
 - A missing drop folder or a failed write doesn't end the program. It's logged, and tried again at
   each step.
