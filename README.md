@@ -28,6 +28,10 @@ It exits with 0 at SIGTERM, SIGINT or SIGHUP, 1 if it can't start or the pump is
 for a wrong option. **While it isn't running, the command stays as it was,** so have a supervisor
 restart it.
 
+**The pump controller should raise its own alarm when the command is older than the stale timeout.**
+The command is written at each start, for each reading that's used and for each step toward the safe
+rate. So an old one means that readings have stopped, the program is down or its disk has hung.
+
 ## The files
 A reading has these five lines, in this order, each ending in LF or CR LF. The time is RFC 3339.
 Values are from 0 to 1000000, with up to three decimals. The last line has eight hex digits, the
@@ -50,6 +54,9 @@ until it has used one.
 
     {"strokes_per_minute":40.0,"latest_reading":"2027-01-07T08:00:00.000Z","received_at":"2027-01-07T08:00:02.000Z"}
 
+**Nobody may edit the command while the program runs.** It's only read at the start, so the next
+step would overwrite the edit, and could move the pump by more than the cap.
+
 ## The rate
     dose, in mg/L      = ratio × oxygen_ppb / 1000 + gain × (setpoint − residual_ppm), or 0 if that's less
     strokes per minute = dose × flow in L/min / stroke-mg, to the nearest tenth
@@ -62,7 +69,7 @@ Every `--step-every` (5 s), the program takes at most one step, of at most `--ma
 
 A reading is valid if it's whole, passes its checksum, is newer than the latest one used and any
 that's waiting for its step, and is dated within `--stale-after` of this machine's clock. NOTES.md
-has the open questions and the finer rules.
+has the finer rules.
 
 ## What's proved
 **The command**

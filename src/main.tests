@@ -572,7 +572,6 @@ test "readings that arrive while writes fail make one step, on the newest" with 
   })
 }
 
-// NOTES.md asks the owner about this.
 test "a command that couldn't be written is still sent once its reading is stale" with scenarios {
   at_plant(() => {
     _ = start()
