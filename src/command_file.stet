@@ -1,17 +1,21 @@
 // The file that the pump controller reads. It's also all that's remembered between runs, so one
-// atomic save keeps the rate and the reading behind it in step.
+// atomic save keeps the rate, the trim and the reading behind them in step.
 import io
 import json { Json }
-import ./dose { Rate }
+import ./dose { Billionths, Rate }
 
 // What the pump is told, and the latest reading that has gone into it.
 pub data Command {
   strokes_per_minute: Rate,
   latest_reading: Moment? = none,  // Its date, by the analyzer's clock.
   received_at: Moment? = none,     // When it arrived, by this machine's.
+  trim_mg_l: Billionths = 0,       // One that's loaded may be beyond any limit, and is cut to it.
 }
 
-pub Command is Json { is_saved = true }
+pub Command is Json {
+  is_saved = true
+  omits_defaults = true
+}
 
 pub fn path_in(folder: Path) -> Path { "{folder}/command.json" }
 

@@ -37,3 +37,20 @@ test "a missing file is told apart from a damaged one" {
   io.save("command.json", each("", "\{}", `{"strokes_per_minute":4`, `{"strokes_per_minute":-4}`))
   expect load(".") fails json.Error { .. }
 }
+
+test "the trim is a number, which is absent while it's 0" {
+  save(".", Command { strokes_per_minute: 0, trim_mg_l: -0.000000003 })
+  expect io.read_text("command.json") == `{"strokes_per_minute":0.0,"trim_mg_l":-0.000000003}`
+  save(".", Command { strokes_per_minute: 0, trim_mg_l: 0 })
+  expect io.read_text("command.json") == `{"strokes_per_minute":0.0}`
+}
+
+test "a trim is loaded however it's spelled, but is never rounded or guessed" {
+  spelling = each("-0.000000003", "-3e-09", "-0.0000000030")
+  io.save("command.json", "\{\"strokes_per_minute\":40,\"trim_mg_l\":{spelling}}")
+  expect load(".") == Command { strokes_per_minute: 40, trim_mg_l: -0.000000003 }
+
+  damage = each("0.0000000001", "1e10", "null", "true")
+  io.save("command.json", "\{\"strokes_per_minute\":40,\"trim_mg_l\":{damage}}")
+  expect load(".") fails json.Error { .. }
+}

@@ -1,10 +1,12 @@
 // Decides what the pump is told at each step. It uses no ports: its caller says what time it is.
 import ./command_file { Command }
-import ./dose { Dosing, Rate }
+import ./dose { Dosing, Rate, Trim }
 import ./pump { Limits }
 import ./reading { Reading }
+import ./trim { Trimming }
 
-pub data Settings { limits: Limits, dosing: Dosing, stale_after: Duration } where stale_after > 0s
+pub data Settings { limits: Limits, dosing: Dosing, trimming: Trimming, stale_after: Duration }
+  where stale_after > 0s
 
 // The time is on both clocks. Readings are dated by the wall clock, but the stale timeout runs on
 // the monotonic one, so that setting the clock can't put it off.
@@ -20,6 +22,7 @@ pub type Controller {
   pub readonly stale_at: MonotonicTime,
 }
   claim @settings.limits.allows(@command.strokes_per_minute)
+  claim @settings.trimming.allows(@command.trim_mg_l)
   claim if @waiting is some(next) { is_later(next.sample.taken_at, @command.latest_reading) }
   claim every method {
     @settings == old @settings
@@ -81,6 +84,7 @@ pub fn Controller.resume(settings: Settings, saved: Command, now: Now) -> Contro
       and result.command.strokes_per_minute == limits.nearest(saved.strokes_per_minute)
       and result.command.latest_reading == saved.latest_reading
       and result.command.received_at == saved.received_at
+      and result.command.trim_mg_l == settings.trimming.nearest(saved.trim_mg_l)
       and result.waiting is none
       and result.stale_at <= now.monotonic + settings.stale_after
       and result.keeps_timeout(saved, now)
@@ -99,9 +103,10 @@ pub fn Controller.resume(settings: Settings, saved: Command, now: Now) -> Contro
     else => 0s
   }
 
+  trim_mg_l = settings.trimming.nearest(saved.trim_mg_l)
   Controller {
     settings,
-    command: Command { ..saved, strokes_per_minute: rate },
+    command: Command { ..saved, strokes_per_minute: rate, trim_mg_l },
     stale_at: now.monotonic + time_left,
   }
 }
@@ -154,7 +159,7 @@ pub fn Controller.step(edit self, now: MonotonicTime) -> Step? {
   // Until then, only a reading moves the rate, and each does so once.
   claim if now < @stale_at {
     if old @waiting is some(Received { sample, at }) {
-      target = limits.nearest(@settings.dosing.wanted_rate(sample))
+      target = limits.nearest(@settings.dosing.wanted_rate(sample, Trim(was.trim_mg_l)))
       @command.strokes_per_minute == limits.step_toward(was.strokes_per_minute, target)
         and @command.latest_reading == sample.taken_at
         and @command.received_at == at
@@ -174,7 +179,7 @@ pub fn Controller.step(edit self, now: MonotonicTime) -> Step? {
   }
 
   used = try waiting
-  wanted = @settings.dosing.wanted_rate(used.sample)
+  wanted = @settings.dosing.wanted_rate(used.sample, Trim(@command.trim_mg_l))
   @command.latest_reading = used.sample.taken_at
   @command.received_at = used.at
   @move_toward(@settings.limits.nearest(wanted), :reading(used.sample, wanted))

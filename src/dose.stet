@@ -5,6 +5,10 @@ import ./reading { Measure, Reading, Thousandths }
 pub type Rate = Tenths where it >= 0
 pub type Tenths = Decimal(1)
 
+// The learned part of the dose, in mg/L.
+pub type Trim = Billionths where -100 <= it <= 100
+pub type Billionths = Decimal(9)
+
 pub type Ratio = Thousandths where 0 < it <= 100
 pub type Gain = Thousandths where 0 <= it <= 10
 pub type StrokeMass = Thousandths where 0 < it <= 1_000_000
@@ -20,19 +24,21 @@ const billion = 1_000_000_000
 
 // Returns the sulfite to add to each liter of feedwater, in billionths of a milligram. That's small
 // enough that nothing is rounded.
-fn Dosing.per_liter(self, sample: Reading) -> Int {
+fn Dosing.per_liter(self, sample: Reading, trim: Trim) -> Int {
   demand = @ratio.units * sample.oxygen_ppb.units
   correction = @gain.units * (@setpoint_ppm.units - sample.residual_ppm.units) * 1000
 
-  // A high residual can cancel the demand, but a pump can't take sulfite back out.
-  max(demand + correction, 0)
+  // A high residual or a negative trim can cancel the demand, but a pump can't take sulfite out.
+  max(demand + correction + trim.units, 0)
 }
 
 // Whether `rate` is what README's formula gives, to the nearest tenth, with a half rounded up.
-// Every value's `units` are thousandths, and both sides are multiplied out so that they're exact.
-spec fn Dosing.calls_for(self, sample: Reading, rate: Rate) -> Bool {
+// The trim's `units` are billionths and the other values' are thousandths. Both sides are
+// multiplied out so that they're exact.
+spec fn Dosing.calls_for(self, sample: Reading, trim: Trim, rate: Rate) -> Bool {
   gap = @setpoint_ppm.units - sample.residual_ppm.units
-  picograms_a_liter = max(@ratio.units * sample.oxygen_ppb.units + 1000 * @gain.units * gap, 0)
+  picograms_a_liter =
+    max(@ratio.units * sample.oxygen_ppb.units + 1000 * @gain.units * gap + trim.units, 0)
   picograms_an_hour = picograms_a_liter * sample.flow_m3h.units
 
   // This is what one stroke a minute delivers in an hour. The bounds on the rate are in twentieths.
@@ -40,12 +46,12 @@ spec fn Dosing.calls_for(self, sample: Reading, rate: Rate) -> Bool {
   (2 * rate.units - 1) * one_stroke <= 20 * picograms_an_hour < (2 * rate.units + 1) * one_stroke
 }
 
-pub fn Dosing.wanted_rate(self, sample: Reading) -> Rate {
-  claim @calls_for(sample, result)
+pub fn Dosing.wanted_rate(self, sample: Reading, trim: Trim) -> Rate {
+  claim @calls_for(sample, trim, result)
   claim never panics
 
   // A thousandth of a cubic meter is a liter.
-  needed_hourly = i128(@per_liter(sample)) * sample.flow_m3h.units
+  needed_hourly = i128(@per_liter(sample, trim)) * sample.flow_m3h.units
 
   // What a tenth of a stroke a minute delivers in an hour, which is six strokes.
   tenth_hourly = 6 * @stroke_mg.units * (billion / 1000)
@@ -53,9 +59,14 @@ pub fn Dosing.wanted_rate(self, sample: Reading) -> Rate {
 }
 
 // More oxygen never calls for less sulfite, and a higher residual never calls for more.
-pub proof fn worse_water_never_gets_less(dosing: Dosing, better: Reading, worse: Reading) {
+pub proof fn worse_water_never_gets_less(
+  dosing: Dosing,
+  trim: Trim,
+  better: Reading,
+  worse: Reading,
+) {
   require worse.oxygen_ppb >= better.oxygen_ppb and worse.residual_ppm <= better.residual_ppm
   require worse.flow_m3h == better.flow_m3h
 
-  claim dosing.wanted_rate(worse) >= dosing.wanted_rate(better)
+  claim dosing.wanted_rate(worse, trim) >= dosing.wanted_rate(better, trim)
 }

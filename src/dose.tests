@@ -2,8 +2,8 @@ import ./samples
 
 const plant = Dosing { setpoint_ppm: 30, ratio: 7.88, gain: 0.5, stroke_mg: 20 }
 
-fn rate(dosing: Dosing, oxygen: Measure, residual: Measure, flow: Measure) -> Rate {
-  dosing.wanted_rate(samples.sample(Moment.epoch(), oxygen, residual, flow))
+fn rate(dosing: Dosing, oxygen: Measure, residual: Measure, flow: Measure, trim: Trim = 0) -> Rate {
+  dosing.wanted_rate(samples.sample(Moment.epoch(), oxygen, residual, flow), trim)
 }
 
 // 100 ppb of oxygen takes 0.788 mg a liter, and 60 m³/h is 1,000 liters a minute.
@@ -16,9 +16,15 @@ expect rate(plant, 100, 40, 60) == 0
 
 expect rate(plant, 100, 0, 0) == 0
 
+// The trim is added before a negative dose is taken as 0.
+expect rate(plant, 100, 30, 60, trim: 0.212) == 50
+expect rate(plant, 100, 30, 60, trim: -1) == 0
+expect rate(plant, 100, 32, 60, trim: 0.5) == 14.4
+
 test "the largest values don't overflow" {
   extreme = Dosing { setpoint_ppm: 1_000_000, ratio: 100, gain: 10, stroke_mg: 0.001 }
   expect rate(extreme, 1_000_000, 0, 1_000_000) == 168_333_333_333_333_333.3
+  expect rate(extreme, 1_000_000, 0, 1_000_000, trim: 100) == 168_335_000_000_000_000
 }
 
 test "it matches README's formula, worked in floats" (
@@ -26,14 +32,15 @@ test "it matches README's formula, worked in floats" (
   oxygen: Measure,
   residual: Measure,
   flow: Measure,
+  trim: Trim,
 ) {
   demand = F64(dosing.ratio) * F64(oxygen) / 1000
   correction = F64(dosing.gain) * F64(dosing.setpoint_ppm - residual)
   strokes_per_ppm = F64(flow) * 1000 / 60 / F64(dosing.stroke_mg)
-  expected = max(demand + correction, 0) * strokes_per_ppm
+  expected = max(demand + correction + F64(trim), 0) * strokes_per_ppm
 
   // The rate is rounded to a tenth. The floats' own error grows with the terms, even if they
   // cancel.
-  float_error = (demand + correction.abs()) * strokes_per_ppm * 1e-14
-  expect (F64(rate(dosing, oxygen, residual, flow)) - expected).abs() <= 0.05 + float_error
+  float_error = (demand + correction.abs() + F64(trim).abs()) * strokes_per_ppm * 1e-14
+  expect (F64(rate(dosing, oxygen, residual, flow, trim)) - expected).abs() <= 0.05 + float_error
 }

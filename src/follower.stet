@@ -5,6 +5,7 @@ import logging
 import tasks
 import ./command_file { Command }
 import ./controller { Controller, Step }
+import ./dose { Trim }
 import ./drop_folder { DropFolder }
 import ./intake { Intake }
 import ./pump_lock { PumpLock }
@@ -50,7 +51,7 @@ pub fn run(
             and next.received_at == previous.received_at
         } else {
           any Controller.offer(_, sample, arrival) returned _ {
-            target = limits.nearest(settings.dosing.wanted_rate(sample))
+            target = limits.nearest(settings.dosing.wanted_rate(sample, Trim(previous.trim_mg_l)))
             next.strokes_per_minute == limits.step_toward(from, target)
               and next.latest_reading == sample.taken_at
               and next.received_at == arrival.wall

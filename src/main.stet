@@ -15,6 +15,7 @@ import ./json_log { Backlog, JsonLog }
 import ./pump { Limits }
 import ./pump_lock { PumpLock, TakenOver }
 import ./reading { Measure }
+import ./trim { TrimLimit, Trimming }
 
 // Nothing reaches the command file but the loop's commands, so the loop's claims cover them all.
 claim never uses files except [files.read, io.lock, command_file.save]
@@ -36,6 +37,7 @@ data Options {
   stale_after: Duration = 5m,  // how long to hold the rate with no valid reading
   ratio: Ratio = 7.88,         // parts of sulfite for each part of oxygen
   gain: Gain = 0.5,            // extra ppm to feed for each ppm that the residual is low
+  trim_limit: TrimLimit = 0,   // the largest trim either way, in mg/L, where 0 turns it off
 }
   where min_rate <= safe_rate <= max_rate, "--safe-rate must be from --min-rate to --max-rate",
     max_step > 0, "--max-step must be above 0",
@@ -57,6 +59,7 @@ fn Options.settings(self) -> Settings {
       max_step: @max_step,
     },
     dosing: Dosing { setpoint_ppm: @setpoint, ratio: @ratio, gain: @gain, stroke_mg: @stroke_mg },
+    trimming: Trimming { limit: @trim_limit },
     stale_after: @stale_after,
   }
 }

@@ -4,6 +4,8 @@ import io
 import json
 import sim
 import tasks
+import ./command_file { Command }
+import ./dose { Billionths }
 import ./samples
 import server/scenarios {
   main_host, move_clock, CommandResult, HostProcess, read_file, run_command, set_disk_fault,
@@ -19,17 +21,23 @@ fn at_plant(scene: fn()) {
 }
 
 // Starts the program, and waits a second so that the tests' waits end between its steps.
-fn start() -> HostProcess {
-  process = start_command(plant)
+fn start(arguments: Str = plant) -> HostProcess {
+  process = start_command(arguments)
   wait(1s)
   process
 }
 
-fn rate() -> Rate {
-  text = read_file("pump/command.json") else panic("there's no command")
-  command = json.try_decode<command_file.Command>(text) else panic("the command is damaged")
-  command.strokes_per_minute
+fn saved_text() -> Text {
+  read_file("pump/command.json") else panic("there's no command")
 }
+
+fn saved_command() -> Command {
+  json.try_decode<Command>(saved_text()) else panic("the command is damaged")
+}
+
+fn rate() -> Rate { saved_command().strokes_per_minute }
+
+fn rate_and_trim() -> (Rate, Billionths) { (rate(), saved_command().trim_mg_l) }
 
 fn rate_after(time: Duration) -> Rate {
   wait(time)
@@ -107,7 +115,7 @@ test "deleting the lock file doesn't let a second copy in" with scenarios {
 
 // Puts a new folder in place of the pump's, with the same command, as a restore or a move would.
 fn replace_pump_folder() {
-  command = read_file("pump/command.json") else panic("there's no command")
+  command = saved_text()
   main_host().run_function(() => io.remove_tree("pump") catch e { panic("{e}") })
   write_file("pump/command.json", command)
 }
@@ -221,6 +229,9 @@ test "settings that can't work are refused" with scenarios {
     ("--stroke-mg 10", "--stroke-mg 0"),
     ("--ratio 10", "--step-every 0s"),
     ("--ratio 10", "--stale-after 5s"),
+    ("--ratio 10", "--trim-limit -1"),
+    ("--ratio 10", "--trim-limit 100.001"),
+    ("--ratio 10", "--trim-limit 0.0001"),
   )
   at_plant(() => {
     result = run_command(plant.replace(good, bad))
@@ -591,6 +602,45 @@ test "once the pump's disk stops hanging, steps carry on within the cap" with sc
     expect rate_after(10m) == 70
     set_disk_fault(:ok)
     expect [rate_after(1s), rate_after(5s)] == [60, 50]
+  })
+}
+
+// With these, a reading with 20 ppb of oxygen at 60 m³/h calls for 20 strokes a minute, 10 more for
+// each ppm of gap, and 100 more for each mg/L of trim.
+const trimmed =
+  plant.replace("--max-step 10", "--max-step 200") + " --gain 0.1 --stale-after 2h --trim-limit 2"
+
+// Drops a reading, and returns the rate and the trim after its step.
+fn report(residual: Measure, taken_at: Moment, flow: Measure = 60) -> (Rate, Billionths) {
+  drop("{taken_at.micros()}", samples.file(taken_at, 20, residual, flow))
+  wait(5s)
+  rate_and_trim()
+}
+
+fn leave_command(command: Command) { write_file("pump/command.json", json.encode(command)) }
+
+test "a saved trim is cut to the limit without moving the rate, and then dosed" with scenarios {
+  (saved, kept, expected) = each(
+    (Billionths(0.05), Billionths(0.05), Rate(25)),
+    (Billionths(0.100000001), Billionths(0.1), Rate(30)),
+    (Billionths(5000), Billionths(0.1), Rate(30)),
+    (Billionths(-5000), Billionths(-0.1), Rate(10)),
+  )
+  at_plant(() => {
+    leave_command(Command { strokes_per_minute: 41, trim_mg_l: saved })
+    _ = start(trimmed.replace("--trim-limit 2", "--trim-limit 0.1"))
+    expect rate_and_trim() == (41, kept)
+    expect report(30, Clock.now()) == (expected, kept)
+  })
+}
+
+test "stale readings keep the trim, and it isn't added to the safe rate" with scenarios {
+  trim_mg_l = each(Billionths(2), Billionths(-2))
+  at_plant(() => {
+    leave_command(Command { strokes_per_minute: 55, trim_mg_l })
+    _ = start(plant + " --trim-limit 2")
+    expect [rate_after(5s), rate_after(5s), rate_after(5s), rate_after(10m)] == [45, 35, 30, 30]
+    expect saved_command().trim_mg_l == trim_mg_l
   })
 }
 
