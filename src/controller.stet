@@ -179,10 +179,31 @@ pub fn Controller.step(edit self, now: MonotonicTime) -> Step? {
   }
 
   used = try waiting
-  wanted = @settings.dosing.wanted_rate(used.sample, Trim(@command.trim_mg_l))
+  before = @command
+  wanted = @settings.dosing.wanted_rate(used.sample, Trim(before.trim_mg_l))
+  step = @move_toward(@settings.limits.nearest(wanted), :reading(used.sample, wanted))
+
+  // The trim and the reading's date go in one command, so no crash can save one without the other.
+  @command.trim_mg_l = @settings.trim_after(before, used.sample, wanted, step.to)
   @command.latest_reading = used.sample.taken_at
   @command.received_at = used.at
-  @move_toward(@settings.limits.nearest(wanted), :reading(used.sample, wanted))
+  step
+}
+
+// Returns the trim after a step from `before` to `rate`, on a reading that called for `wanted`.
+fn Settings.trim_after(self, before: Command, sample: Reading, wanted: Rate, rate: Rate) -> Trim {
+  proved require @trimming.allows(before.trim_mg_l)
+
+  kept = Trim(before.trim_mg_l)
+  previous = before.latest_reading else return kept
+  elapsed = sample.taken_at - previous
+  if elapsed > @stale_after or sample.flow_m3h <= @trimming.idle_flow { return kept }
+
+  // A gap that the pump is held back from closing would wind the trim up.
+  adjusted = @trimming.adjusted(kept, @dosing.gap(sample), elapsed)
+  if adjusted > kept and (rate < wanted or rate == @limits.max_rate) { return kept }
+  if adjusted < kept and (rate > wanted or rate == @limits.min_rate) { return kept }
+  adjusted
 }
 
 fn Controller.move_toward(edit self, target: Rate, cause: Cause) -> Step {

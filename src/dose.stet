@@ -9,6 +9,9 @@ pub type Tenths = Decimal(1)
 pub type Trim = Billionths where -100 <= it <= 100
 pub type Billionths = Decimal(9)
 
+// The setpoint minus the residual, in ppm.
+pub type Gap = Thousandths where -1_000_000 <= it <= 1_000_000
+
 pub type Ratio = Thousandths where 0 < it <= 100
 pub type Gain = Thousandths where 0 <= it <= 10
 pub type StrokeMass = Thousandths where 0 < it <= 1_000_000
@@ -22,11 +25,13 @@ pub data Dosing {
 
 const billion = 1_000_000_000
 
+pub fn Dosing.gap(self, sample: Reading) -> Gap { @setpoint_ppm - sample.residual_ppm }
+
 // Returns the sulfite to add to each liter of feedwater, in billionths of a milligram. That's small
 // enough that nothing is rounded.
 fn Dosing.per_liter(self, sample: Reading, trim: Trim) -> Int {
   demand = @ratio.units * sample.oxygen_ppb.units
-  correction = @gain.units * (@setpoint_ppm.units - sample.residual_ppm.units) * 1000
+  correction = @gain.units * @gap(sample).units * 1000
 
   // A high residual or a negative trim can cancel the demand, but a pump can't take sulfite out.
   max(demand + correction + trim.units, 0)

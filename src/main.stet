@@ -15,7 +15,7 @@ import ./json_log { Backlog, JsonLog }
 import ./pump { Limits }
 import ./pump_lock { PumpLock, TakenOver }
 import ./reading { Measure }
-import ./trim { TrimLimit, Trimming }
+import ./trim { TrimGain, TrimLimit, Trimming }
 
 // Nothing reaches the command file but the loop's commands, so the loop's claims cover them all.
 claim never uses files except [files.read, io.lock, command_file.save]
@@ -38,6 +38,8 @@ data Options {
   ratio: Ratio = 7.88,         // parts of sulfite for each part of oxygen
   gain: Gain = 0.5,            // extra ppm to feed for each ppm that the residual is low
   trim_limit: TrimLimit = 0,   // the largest trim either way, in mg/L, where 0 turns it off
+  trim_gain: TrimGain = 0.01,  // mg/L of trim to learn in an hour for each ppm of gap
+  idle_flow: Measure = 0,      // the flow, in m3/h, at or below which no trim is learned
 }
   where min_rate <= safe_rate <= max_rate, "--safe-rate must be from --min-rate to --max-rate",
     max_step > 0, "--max-step must be above 0",
@@ -59,7 +61,7 @@ fn Options.settings(self) -> Settings {
       max_step: @max_step,
     },
     dosing: Dosing { setpoint_ppm: @setpoint, ratio: @ratio, gain: @gain, stroke_mg: @stroke_mg },
-    trimming: Trimming { limit: @trim_limit },
+    trimming: Trimming { limit: @trim_limit, gain: @trim_gain, idle_flow: @idle_flow },
     stale_after: @stale_after,
   }
 }

@@ -232,6 +232,10 @@ test "settings that can't work are refused" with scenarios {
     ("--ratio 10", "--trim-limit -1"),
     ("--ratio 10", "--trim-limit 100.001"),
     ("--ratio 10", "--trim-limit 0.0001"),
+    ("--ratio 10", "--trim-gain -0.001"),
+    ("--ratio 10", "--trim-gain 10.001"),
+    ("--ratio 10", "--idle-flow -0.001"),
+    ("--ratio 10", "--idle-flow 1000000.001"),
   )
   at_plant(() => {
     result = run_command(plant.replace(good, bad))
@@ -641,6 +645,168 @@ test "stale readings keep the trim, and it isn't added to the safe rate" with sc
     _ = start(plant + " --trim-limit 2")
     expect [rate_after(5s), rate_after(5s), rate_after(5s), rate_after(10m)] == [45, 35, 30, 30]
     expect saved_command().trim_mg_l == trim_mg_l
+  })
+}
+
+test "a step doses with the trim as it stood, and then learns from the gap" with scenarios {
+  at_plant(() => {
+    began = Clock.now()
+    _ = start(trimmed)
+    expect report(28, began - 90m) == (40, 0)
+    expect report(28, began - 60m) == (40, 0.01)
+    expect report(28, began - 30m) == (41, 0.02)
+    expect report(31, began) == (12, 0.015)
+  })
+}
+
+test "without --trim-limit there's no trim" with scenarios {
+  at_plant(() => {
+    began = Clock.now()
+    _ = start(trimmed.replace(" --trim-limit 2", ""))
+    for (residual, age, expected) in [(28, 90m, 40), (28, 60m, 40), (28, 30m, 40), (31, 0m, 10)] {
+      expect report(Measure(residual), began - age) == (Rate(expected), 0)
+      expect not saved_text().contains("trim_mg_l")
+    }
+  })
+}
+
+test "the trim doesn't rise while the cap holds the rate down" with scenarios {
+  at_plant(() => {
+    began = Clock.now()
+    _ = start(trimmed.replace("--max-step 200", "--max-step 10"))
+    expect report(25, began - 90m) == (40, 0)
+    expect report(25, began - 84m) == (50, 0)
+    expect report(25, began - 78m) == (60, 0)
+    expect report(25, began - 72m) == (70, 0.005)
+    expect report(25, began - 66m) == (70.5, 0.01)
+  })
+}
+
+test "while the cap holds the rate up, the trim may rise but doesn't fall" with scenarios {
+  at_plant(() => {
+    began = Clock.now()
+    leave_command(Command { strokes_per_minute: 50, latest_reading: began - 90m })
+    _ = start(trimmed.replace("--max-step 200", "--max-step 10"))
+    expect report(29.5, began - 78m) == (40, 0.001)
+    expect report(31, began - 72m) == (30, 0.001)
+    expect report(31, began - 66m) == (20, 0.001)
+    expect report(31, began - 60m) == (10.1, 0)
+  })
+}
+
+test "the trim doesn't rise at the pump's maximum, or fall at its minimum" with scenarios {
+  at_plant(() => {
+    began = Clock.now()
+    leave_command(Command { strokes_per_minute: 120, latest_reading: began - 90m, trim_mg_l: 1.5 })
+    _ = start(trimmed)
+    expect report(29, began - 60m) == (120, 1.5)
+    expect report(32, began - 30m) == (120, 1.49)
+    expect report(50, began) == (5, 1.49)
+  })
+}
+
+test "nor does it when a reading calls for exactly the pump's limit" with scenarios {
+  at_plant(() => {
+    began = Clock.now()
+    _ = start(trimmed)
+    expect report(30, began - 90m) == (20, 0)
+    expect report(20, began - 60m) == (120, 0)
+    expect report(31.5, began - 30m) == (5, 0)
+  })
+}
+
+test "an idle reading teaches nothing, but the next one's hours count from it" with scenarios {
+  at_plant(() => {
+    began = Clock.now()
+    _ = start(trimmed + " --idle-flow 10")
+    expect report(28, began - 90m) == (40, 0)
+    expect report(28, began - 60m, flow: 10) == (6.7, 0)
+    expect report(28, began - 30m) == (40, 0.01)
+  })
+}
+
+test "by default, only no flow at all is idle" with scenarios {
+  at_plant(() => {
+    began = Clock.now()
+    _ = start(trimmed)
+    expect report(28, began - 90m) == (40, 0)
+    expect report(28, began - 60m, flow: 0) == (5, 0)
+    expect report(28, began - 30m, flow: 0.001) == (5, 0.01)
+  })
+}
+
+test "a skipped reading counts for nothing, and a long silence teaches nothing" with scenarios {
+  (ahead, expected) = each((40m, Billionths(0.05)), (41m, Billionths(0.01)))
+  at_plant(() => {
+    began = Clock.now()
+    _ = start(trimmed)
+    expect report(28, began - 110m) == (40, 0)
+    expect report(28, began - 80m) == (40, 0.01)
+    expect report(10, began - 85m) == (40, 0.01)
+    drop("altered", samples.file(began - 50m, 20, 11, 60).replace("ppm=11", "ppm=10"))
+    wait(5s)
+    expect rate_and_trim() == (40, 0.01)
+    expect report(28, began + ahead) == (41, expected)
+  })
+}
+
+test "a reading that's replaced before its step counts for nothing" with scenarios {
+  at_plant(() => {
+    began = Clock.now()
+    process = start(trimmed)
+    expect report(28, began - 90m) == (40, 0)
+    drop("replaced", samples.file(began - 60m, 20, 25, 60))
+    wait(1s)
+    expect report(28, began - 30m) == (40, 0.02)
+    expect times_logged(process, "reading replaced before its step") == 1
+  })
+}
+
+test "a --trim-gain of 0 freezes the trim, which is still dosed" with scenarios {
+  at_plant(() => {
+    began = Clock.now()
+    leave_command(Command { strokes_per_minute: 30, latest_reading: began - 90m, trim_mg_l: 0.5 })
+    _ = start(trimmed + " --trim-gain 0")
+    expect report(28, began - 60m) == (90, 0.5)
+    expect report(31, began - 30m) == (60, 0.5)
+  })
+}
+
+test "a change is rounded to nine decimals, a half away from zero" with scenarios {
+  at_plant(() => {
+    began = Clock.now()
+    _ = start(trimmed + " --trim-gain 0.001")
+    expect report(30.001, began - 90m) == (20, 0)
+    expect report(30.001, began - 90m + 9s) == (20, -0.000000003)
+  })
+}
+
+fn restart(process: HostProcess, arguments: Str) -> HostProcess {
+  process.signal(:kill)
+  start(arguments)
+}
+
+test "a restart carries on from the trim, and a limit of 0 clears it" with scenarios {
+  at_plant(() => {
+    began = Clock.now()
+    var process = start(trimmed)
+    for age in [90m, 60m, 30m] { _ = report(28, began - age) }
+
+    process = restart(process, trimmed)
+    wait(20s)
+    expect rate_and_trim() == (41, 0.02)
+
+    process = restart(process, trimmed.replace("--trim-limit 2", "--trim-limit 0.015"))
+    expect rate_and_trim() == (41, 0.015)
+    expect report(30, began) == (21.5, 0.015)
+
+    hurried = trimmed.replace("--stale-after 2h", "--stale-after 2s --step-every 100ms")
+    process = restart(process, hurried)
+    wait(2s)
+    expect rate_and_trim() == (30, 0.015)
+
+    _ = restart(process, trimmed.replace("--trim-limit 2", "--trim-limit 0"))
+    expect not saved_text().contains("trim_mg_l")
   })
 }
 

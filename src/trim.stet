@@ -1,11 +1,16 @@
 // The part of the dose that's learned, which makes up for losses that the formula doesn't know
 // about.
-import ./dose { Billionths, Trim }
-import ./reading { Thousandths }
+import ./dose { Billionths, Gap, Trim }
+import ./reading { Measure, Thousandths }
 
 pub type TrimLimit = Thousandths where 0 <= it <= 100
+pub type TrimGain = Thousandths where 0 <= it <= 10
 
-pub data Trimming { limit: TrimLimit }
+pub data Trimming {
+  limit: TrimLimit,
+  gain: TrimGain,      // The mg/L that's learned in an hour for each ppm of gap.
+  idle_flow: Measure,  // Nothing is learned at or below this flow.
+}
 
 // A trim's units are billionths, and its limit's are thousandths.
 pub spec fn Trimming.allows(self, trim: Billionths) -> Bool {
@@ -24,4 +29,13 @@ pub fn Trimming.nearest(self, wanted: Billionths) -> Trim {
   }
 
   min(max(wanted, -@largest()), @largest())
+}
+
+// Returns the trim after `gap` has lasted for `elapsed`.
+pub fn Trimming.adjusted(self, trim: Trim, gap: Gap, elapsed: Duration) -> Trim {
+  // The gain times the gap is in millionths an hour, which is billionths in 3.6 seconds.
+  change = (i128(@gain.units) * gap.units * elapsed.micros()).div_round(3_600_000, :half_up)
+    else panic("the divisor isn't 0")
+  largest = @largest().units
+  Billionths.units(Int((trim.units + change).clamp(-largest, largest)))
 }
