@@ -1,6 +1,6 @@
 // Decides what the pump is told at each step. It uses no ports: its caller says what time it is.
 import ./command_file { Command }
-import ./dose { Dosing, Rate, Trim }
+import ./dose { Billionths, Dosing, Rate, Trim }
 import ./pump { Limits }
 import ./reading { Reading }
 import ./trim { Trimming }
@@ -42,7 +42,14 @@ pub table Refusal | message: LogLine {
 pub type Cause = reading(sample: Reading, wanted: Rate) | stale
 
 // `target` is within the pump's limits. The step was capped if `to` falls short of it.
-pub data Step { cause: Cause, from: Rate, to: Rate, target: Rate }
+pub data Step {
+  cause: Cause,
+  from: Rate,
+  to: Rate,
+  target: Rate,
+  trim: Billionths,  // As the step left it.
+  has_moved_trim_to_limit: Bool = false,
+}
 
 pub spec fn is_later(taken_at: Moment, than: Moment?) -> Bool {
   if than is some(other) { taken_at > other } else { true }
@@ -182,12 +189,15 @@ pub fn Controller.step(edit self, now: MonotonicTime) -> Step? {
   before = @command
   wanted = @settings.dosing.wanted_rate(used.sample, Trim(before.trim_mg_l))
   step = @move_toward(@settings.limits.nearest(wanted), :reading(used.sample, wanted))
+  learned = @settings.trim_after(before, used.sample, wanted, step.to)
 
   // The trim and the reading's date go in one command, so no crash can save one without the other.
-  @command.trim_mg_l = @settings.trim_after(before, used.sample, wanted, step.to)
+  @command.trim_mg_l = learned
   @command.latest_reading = used.sample.taken_at
   @command.received_at = used.at
-  step
+
+  has_moved_trim_to_limit = learned != before.trim_mg_l and @settings.trimming.is_at_limit(learned)
+  Step { ..step, trim: learned, has_moved_trim_to_limit }
 }
 
 // Returns the trim after a step from `before` to `rate`, on a reading that called for `wanted`.
@@ -212,5 +222,5 @@ fn Controller.move_toward(edit self, target: Rate, cause: Cause) -> Step {
   from = @command.strokes_per_minute
   to = @settings.limits.step_toward(from, target)
   @command.strokes_per_minute = to
-  Step { cause, from, to, target }
+  Step { cause, from, to, target, trim: @command.trim_mg_l }
 }

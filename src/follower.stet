@@ -160,6 +160,7 @@ fn log_step(step: Step) {
       ("flow_m3h", "{sample.flow_m3h}"),
       ("wanted", "{wanted}"),
       ("rate", "{step.to}"),
+      ("trim", "{step.trim}"),
     ])
     :stale => logging.warn("moving to the safe rate", [("rate", "{step.to}")])
   }
@@ -171,5 +172,9 @@ fn log_step(step: Step) {
       ("target", "{step.target}"),
     ]
     logging.warn("step capped", fields)
+  }
+
+  if step.has_moved_trim_to_limit {
+    logging.warn("trim is at its limit", [("trim", "{step.trim}")])
   }
 }

@@ -275,7 +275,7 @@ test "README's example gives its rate, and logs how it got there" with scenarios
       `"level":"info","msg":"rate computed","reading":"`
         + "{taken_at}"
         + `","oxygen_ppb":"12.500","residual_ppm":"28.000","flow_m3h":"45.000",`
-        + `"wanted":"82.4","rate":"40.0"}`,
+        + `"wanted":"82.4","rate":"40.0","trim":"0.000000000"}`,
       `"level":"warn","msg":"step capped","from":"30.0","to":"40.0","target":"82.4"}`,
     ]
   })
@@ -662,10 +662,10 @@ test "a step doses with the trim as it stood, and then learns from the gap" with
 test "without --trim-limit there's no trim" with scenarios {
   at_plant(() => {
     began = Clock.now()
-    _ = start(trimmed.replace(" --trim-limit 2", ""))
+    process = start(trimmed.replace(" --trim-limit 2", ""))
     for (residual, age, expected) in [(28, 90m, 40), (28, 60m, 40), (28, 30m, 40), (31, 0m, 10)] {
       expect report(Measure(residual), began - age) == (Rate(expected), 0)
-      expect not saved_text().contains("trim_mg_l")
+      expect not saved_text().contains("trim_mg_l") and limit_warnings(process).is_empty()
     }
   })
 }
@@ -781,6 +781,39 @@ test "a change is rounded to nine decimals, a half away from zero" with scenario
   })
 }
 
+// Returns the trim that each warning gave.
+fn limit_warnings(process: HostProcess) -> List<Text> {
+  process.stderr().lines().filter_map(line => {
+    (_, rest) = line.cut_text(`"level":"warn","msg":"trim is at its limit","trim":"`)
+    Text((try rest).trim_suffix("\"}"))
+  })
+}
+
+test "the trim stops at its limit, and only the reading that takes it there warns" with scenarios {
+  at_plant(() => {
+    began = Clock.now()
+    process = start(trimmed.replace("--trim-limit 2", "--trim-limit 0.015"))
+    expect report(28, began - 90m) == (40, 0)
+    expect report(28, began - 60m) == (40, 0.01) and limit_warnings(process).is_empty()
+    expect times_logged(process, `"rate":"40.0","trim":"0.010000000"}`) == 1
+    expect report(28, began - 30m) == (41, 0.015) and limit_warnings(process) == ["0.015000000"]
+    expect report(28, began) == (41.5, 0.015) and limit_warnings(process) == ["0.015000000"]
+  })
+}
+
+test "it warns again at the other limit, or once the trim has left and come back" with scenarios {
+  at_plant(() => {
+    began = Clock.now()
+    process = start(trimmed.replace("--trim-limit 2", "--trim-limit 0.005"))
+    expect report(28, began - 90m) == (40, 0)
+    expect report(28, began - 60m) == (40, 0.005)
+    expect report(31, began) == (10.5, -0.005)
+    expect report(29, began + 6m) == (29.5, -0.004)
+    expect report(31, began + 12m) == (9.6, -0.005)
+    expect limit_warnings(process) == ["0.005000000", "-0.005000000", "-0.005000000"]
+  })
+}
+
 fn restart(process: HostProcess, arguments: Str) -> HostProcess {
   process.signal(:kill)
   start(arguments)
@@ -799,6 +832,7 @@ test "a restart carries on from the trim, and a limit of 0 clears it" with scena
     process = restart(process, trimmed.replace("--trim-limit 2", "--trim-limit 0.015"))
     expect rate_and_trim() == (41, 0.015)
     expect report(30, began) == (21.5, 0.015)
+    expect limit_warnings(process).is_empty()
 
     hurried = trimmed.replace("--stale-after 2h", "--stale-after 2s --step-every 100ms")
     process = restart(process, hurried)

@@ -19,6 +19,8 @@ pub spec fn Trimming.allows(self, trim: Billionths) -> Bool {
 
 fn Trimming.largest(self) -> Trim { Billionths.units(@limit.units * 1_000_000) }
 
+pub fn Trimming.is_at_limit(self, trim: Trim) -> Bool { trim.abs() == @largest() }
+
 // Returns the trim within the limit that's closest to `wanted`.
 pub fn Trimming.nearest(self, wanted: Billionths) -> Trim {
   claim @allows(result)
