@@ -5,7 +5,7 @@ import json
 import sim
 import tasks
 import ./command_file { Command }
-import ./dose { Billionths }
+import ./dose { Billionths, Tenths }
 import ./samples
 import server/scenarios {
   main_host, move_clock, CommandResult, HostProcess, read_file, run_command, set_disk_fault,
@@ -844,37 +844,98 @@ test "a restart carries on from the trim, and a limit of 0 clears it" with scena
   })
 }
 
+test "a write that fails again and again teaches the trim once" with scenarios {
+  is_killed = each(false, true)
+  at_plant(() => {
+    began = Clock.now()
+    process = start(trimmed)
+    expect report(28, began - 90m) == (40, 0)
+    set_disk_fault(:full)
+    expect report(28, began - 60m) == (40, 0)
+    wait(1m)
+    if is_killed { process.signal(:kill) }
+    set_disk_fault(:ok)
+    if is_killed { _ = start(trimmed) }
+    wait(1m)
+    expect rate_and_trim() == (40, 0.01)
+  })
+}
+
+// The gap is steady, so whichever readings get used, the trim has to grow by 0.001 for every three
+// minutes between their dates. A lesson that's lost or repeated would show.
+test "whatever fails, each reading that's used teaches the trim once" with scenarios {
+  at_plant(() => {
+    first = Clock.now() - 30m
+    leave_command(Command { strokes_per_minute: 40, latest_reading: first })
+    main_host().start_service(trimmed)
+    wait(1s)
+
+    (_, seen) = tasks.all(
+      () => simulate(
+        () => for i in 1..=3 {
+          drop("{i}", samples.file(first + i * 3m, 20, 28, 60))
+          wait(5s)
+        }
+      ),
+      () => List.filled_by(100, _ => {
+        wait(1s)
+        saved_command()
+      }),
+    )
+
+    for command in seen {
+      latest = command.latest_reading else panic("the latest reading was lost")
+      expect command.trim_mg_l == Billionths(0.001) * ((latest - first) / 3m)
+    }
+
+    expect report(28, first + 30m).1 == 0.01
+  })
+}
+
 // The residual is this many tenths of a ppm below its setpoint.
 type Gap = Int where -20 <= it <= 20
 
 type Event =
-  | report(ppb: u8, gap: Gap, age_seconds: i8, is_whole: Bool)
+  | report(ppb: u8, gap: Gap, age_seconds: i8, is_whole: Bool, is_idle: Bool)
   | silence(seconds: u8)
   | restart(is_power_cut: Bool)
 
 type Events = List<Event> where it.size <= 25
 
+table TrimRoom | option: Str          | billionths: Int {
+  off          | ""                   | 0
+  narrow       | " --trim-limit 0.01" | 10_000_000
+  wide         | " --trim-limit 2"    | 2_000_000_000
+}
+
 // The model is written from SPEC.md and README.md, and shares no code with the program. A restart
-// changes nothing in it.
-test "it matches a plain model" (events: Events) with scenarios {
+// changes nothing in it. Its rates are in tenths, and its trim is in billionths.
+test "it matches a plain model" (events: Events, room: TrimRoom) with scenarios {
   at_plant(() => {
-    arguments = plant + " --step-every 1s --stale-after 200s"
+    arguments =
+      plant + " --step-every 1s --stale-after 200s --trim-gain 3 --idle-flow 30" + room.option
     var process = start_command(arguments)
     wait(500ms)
 
     // Times are whole seconds from here, and each step is half a second after one.
     began = Clock.now()
-    var now = 0, expected = 30, latest: Int? = none, stale_at = 200
+    var now = 0, expected = 300, learned = 0, latest: Int? = none, stale_at = 200
     for index, event in events {
-      var target: Int? = none, seconds = 1
+      var wanted: Int? = none, change = 0, seconds = 1
       match event {
-        :report(ppb, gap, age, is_whole) => {
+        :report(ppb, gap, age, is_whole, is_idle) => {
           taken = now - Int(age)
           residual = Measure(reading.Thousandths.units(30_000 - 100 * gap))
-          file = samples.file(began + taken * 1s, Measure(ppb), residual, 60)
+          flow = if is_idle { 30 } else { 60 }
+          file = samples.file(began + taken * 1s, Measure(ppb), residual, Measure(flow))
           drop("{index}", if is_whole { file } else { file.first_bytes(Int(ppb) % file.size) })
           if is_whole and (latest is none or latest is some(used) and taken > used) {
-            target = (Int(ppb) + 5 * gap).clamp(5, 120)
+            per_liter = max((Int(ppb) + 5 * gap) * 10_000_000 + learned, 0)
+            wanted = (per_liter * flow + 30_000_000) / 60_000_000
+            if not is_idle and latest is some(previous) and taken - previous <= 200 {
+              change = gap.sign() * ((gap.abs() * 300_000_000 * (taken - previous) + 1800) / 3600)
+            }
+
             latest = taken
             stale_at = now + 200
           }
@@ -891,10 +952,18 @@ test "it matches a plain model" (events: Events) with scenarios {
       }
 
       for _ in 0..seconds {
-        if now >= stale_at { target = 30 }
-        if target is some(goal) { expected += (goal - expected).clamp(-10, 10) }
+        if now >= stale_at { wanted = 300 }
+        if wanted is some(goal) {
+          expected += (goal.clamp(50, 1200) - expected).clamp(-100, 100)
+          may_rise = expected >= goal and expected < 1200
+          may_fall = expected <= goal and expected > 50
+          if change > 0 and may_rise { learned = min(learned + change, room.billionths) }
+          if change < 0 and may_fall { learned = max(learned + change, -room.billionths) }
+        }
+
         now += 1
-        expect rate_after(1s) == Rate(expected)
+        wait(1s)
+        expect rate_and_trim() == (Rate(Tenths.units(expected)), Billionths.units(learned))
       }
     }
   })

@@ -28,7 +28,7 @@ END
 
 start() {
   : > log
-  "$PROGRAM" --readings drop --pump pump --setpoint 30 --ratio 10 --stroke-mg 10 \
+  "$PROGRAM" --readings drop --pump pump --setpoint "${setpoint-30}" --ratio 10 --stroke-mg 10 \
     --min-rate 5 --max-rate 120 --safe-rate 30 --max-step 10 --step-every 50ms "$@" 2> log &
   follower=$!
   wait_for logged watching
@@ -109,6 +109,21 @@ wait_for logged '"file":"leased"'
 wait_for rate_is 30.0
 reading 38 > drop/after-lease
 wait_for rate_is 38.0
+
+kill -TERM $follower
+wait $follower
+
+echo "A trim is learned, kept through a kill, and dosed."
+setpoint=1000000  # With such a gap, a millisecond is enough to reach the limit.
+start --gain 0 --trim-gain 10 --trim-limit 0.01
+reading 36 > drop/far-below-setpoint
+wait_for logged '"msg":"trim is at its limit","trim":"0.010000000"'
+wait_for grep -qF '"trim_mg_l":0.010000000' pump/command.json
+kill -KILL $follower
+wait $follower || test $? = 137
+start --gain 0 --trim-limit 0.01
+reading 34 > drop/trimmed
+wait_for rate_is 35.0
 
 kill -TERM $follower
 wait $follower
