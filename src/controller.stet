@@ -150,6 +150,25 @@ pub fn Controller.offer(edit self, sample: Reading, now: Now) {
 
 pub fn Controller.is_stale(self, now: MonotonicTime) -> Bool { now >= @stale_at }
 
+// Whether `next`, which follows `was` on this reading, has the trim that README's rules give.
+pub spec fn Settings.teaches(self, was: Command, sample: Reading, next: Command) -> Bool {
+  gap = @dosing.setpoint_ppm.units - sample.residual_ppm.units
+  wanted = @dosing.wanted_rate(sample, Trim(was.trim_mg_l))
+  rate = next.strokes_per_minute
+  if was.latest_reading is some(previous)
+      and sample.taken_at - previous <= @stale_after
+      and sample.flow_m3h > @trimming.idle_flow
+      and (if gap > 0 {
+        wanted <= rate < @limits.max_rate
+      } else {
+        @limits.min_rate < rate <= wanted
+      }) {
+    next.trim_mg_l.units == @trimming.formula(was.trim_mg_l, gap, sample.taken_at - previous)
+  } else {
+    next.trim_mg_l == was.trim_mg_l
+  }
+}
+
 // Moves the rate one step. Returns none if there's nothing to act on, and the command is unchanged.
 pub fn Controller.step(edit self, now: MonotonicTime) -> Step? {
   spec limits = (old @settings).limits
@@ -161,18 +180,34 @@ pub fn Controller.step(edit self, now: MonotonicTime) -> Step? {
         == max(pump.distance(was.strokes_per_minute, limits.safe_rate) - limits.max_step.units, 0)
       and @command.latest_reading == was.latest_reading
       and @command.received_at == was.received_at
+      and @command.trim_mg_l == was.trim_mg_l
   }
 
-  // Until then, only a reading moves the rate, and each does so once.
+  // Until then, only a reading moves the rate or the trim, and each does so once.
   claim if now < @stale_at {
     if old @waiting is some(Received { sample, at }) {
       target = limits.nearest(@settings.dosing.wanted_rate(sample, Trim(was.trim_mg_l)))
       @command.strokes_per_minute == limits.step_toward(was.strokes_per_minute, target)
         and @command.latest_reading == sample.taken_at
         and @command.received_at == at
+        and @settings.teaches(was, sample, @command)
     } else {
       @command == was
     }
+  }
+
+  // The trim never winds up. It only rises while the residual is low and the pump has room to give
+  // more, and only falls while the residual is high and the pump has room to give less.
+  claim if @command.trim_mg_l != was.trim_mg_l {
+    old @waiting is some(Received { sample, .. })
+      and result is some(step)
+      and if @command.trim_mg_l > was.trim_mg_l {
+        sample.residual_ppm < @settings.dosing.setpoint_ppm
+          and step.target <= @command.strokes_per_minute < limits.max_rate
+      } else {
+        sample.residual_ppm > @settings.dosing.setpoint_ppm
+          and limits.min_rate < @command.strokes_per_minute <= step.target
+      }
   }
 
   claim @waiting is none and @stale_at == old @stale_at

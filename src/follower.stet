@@ -23,7 +23,9 @@ pub fn run(
   spec limits = settings.limits
 
   claim before send(folder, next) {
-    folder == pump_folder and limits.allows(next.strokes_per_minute)
+    folder == pump_folder
+      and limits.allows(next.strokes_per_minute)
+      and settings.trimming.allows(next.trim_mg_l)
   }
 
   // The first command is the one that it starts with. Each of the others is within the cap of the
@@ -49,6 +51,7 @@ pub fn run(
           next.strokes_per_minute == limits.step_toward(from, limits.safe_rate)
             and next.latest_reading == previous.latest_reading
             and next.received_at == previous.received_at
+            and next.trim_mg_l == previous.trim_mg_l
         } else {
           any Controller.offer(_, sample, arrival) returned _ {
             target = limits.nearest(settings.dosing.wanted_rate(sample, Trim(previous.trim_mg_l)))
@@ -56,7 +59,23 @@ pub fn run(
               and next.latest_reading == sample.taken_at
               and next.received_at == arrival.wall
               and controller.is_later(sample.taken_at, previous.latest_reading)
+              and settings.teaches(previous, sample, next)
           }
+        }
+    }
+  }
+
+  // A new trim is only ever saved along with a newer reading's date, so no restart can learn it
+  // again. And it never moves the way that the pump has no room to go.
+  claim before send(_, next) {
+    if last send(_, previous) returned _ and next.trim_mg_l != previous.trim_mg_l {
+      previous.latest_reading is some(earlier)
+        and next.latest_reading is some(later)
+        and later > earlier
+        and if next.trim_mg_l > previous.trim_mg_l {
+          next.strokes_per_minute < limits.max_rate
+        } else {
+          next.strokes_per_minute > limits.min_rate
         }
     }
   }

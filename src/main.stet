@@ -74,6 +74,7 @@ fn serve(options: Options) -> u8 {
   claim before follower.run(start, drop_path, pump_path, step_every) {
     limits = start.settings.limits
     dosing = start.settings.dosing
+    trimming = start.settings.trimming
     limits.min_rate == options.min_rate
       and limits.max_rate == options.max_rate
       and limits.max_step == options.max_step
@@ -82,6 +83,9 @@ fn serve(options: Options) -> u8 {
       and dosing.ratio == options.ratio
       and dosing.gain == options.gain
       and dosing.stroke_mg == options.stroke_mg
+      and trimming.limit == options.trim_limit
+      and trimming.gain == options.trim_gain
+      and trimming.idle_flow == options.idle_flow
       and start.settings.stale_after == options.stale_after
       and step_every == options.step_every
       and drop_path == options.readings.path()
@@ -94,7 +98,8 @@ fn serve(options: Options) -> u8 {
   }
 
   // It starts within a step of the rate that's saved in the pump's folder, and keeps the saved
-  // reading's times and what's left of its timeout.
+  // reading's times and what's left of its timeout. It keeps as much of the trim as the limit
+  // allows.
   claim before follower.run(start, _, pump_path, _) {
     limits = start.settings.limits
     last command_file.load(loaded_from) returned found
@@ -104,11 +109,13 @@ fn serve(options: Options) -> u8 {
         limits.is_within_cap(previous.strokes_per_minute, start.command.strokes_per_minute)
           and start.command.latest_reading == previous.latest_reading
           and start.command.received_at == previous.received_at
+          and start.command.trim_mg_l == start.settings.trimming.nearest(previous.trim_mg_l)
           and start.keeps_timeout(previous, now)
       } else {
         start.command.strokes_per_minute == options.safe_rate
           and start.command.latest_reading is none
           and start.command.received_at is none
+          and start.command.trim_mg_l == 0
           and start.stale_at == now.monotonic + options.stale_after
       }
   }

@@ -33,8 +33,20 @@ pub fn Trimming.nearest(self, wanted: Billionths) -> Trim {
   min(max(wanted, -@largest()), @largest())
 }
 
+// README's formula for the new trim, in billionths. The gap is in thousandths.
+pub spec fn Trimming.formula(self, trim: Billionths, gap: Int, elapsed: Duration) -> Int {
+  micros_an_hour = 3_600_000_000
+  exact = 1000 * @gain.units * gap * elapsed.micros()
+  size = (2 * max(exact, -exact) + micros_an_hour) / (2 * micros_an_hour)
+  moved = if exact < 0 { trim.units - size } else { trim.units + size }
+  min(max(moved, -1_000_000 * @limit.units), 1_000_000 * @limit.units)
+}
+
 // Returns the trim after `gap` has lasted for `elapsed`.
 pub fn Trimming.adjusted(self, trim: Trim, gap: Gap, elapsed: Duration) -> Trim {
+  claim result.units == @formula(trim, gap.units, elapsed)
+  claim never panics
+
   // The gain times the gap is in millionths an hour, which is billionths in 3.6 seconds.
   change = (i128(@gain.units) * gap.units * elapsed.micros()).div_round(3_600_000, :half_up)
     else panic("the divisor isn't 0")
