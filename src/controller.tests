@@ -1,4 +1,4 @@
-import ./reading { Measure }
+import ./reading { Measure, Thousandths }
 import ./samples
 
 // With these, a reading at 60 m³/h and the setpoint calls for one stroke a minute per ppb.
@@ -106,4 +106,29 @@ test "new limits are taken up only if one step reaches them" {
     rate: 130.1,
     step_needed: 10.1,
   }
+}
+
+// Returns the residual after a month of readings, one every five minutes. The boiler holds 20 m³,
+// and 3% of its 60 m³/h is blown down, along with the sulfite in it. Oxygen uses up 0.2 mg/L.
+fn settled_residual(limit: trim.TrimLimit) -> F64 {
+  settings = Settings {
+    ..plant,
+    dosing: Dosing { ..plant.dosing, gain: 0.1 },
+    trimming: Trimming { ..plant.trimming, limit },
+  }
+
+  var controller = Controller.new(settings, at(0s)), residual = 20.0
+  for i in 0..30 * 24 * 12 {
+    measured = Thousandths.from_float(residual, :half_up) else panic("the residual is finite")
+    controller.offer(samples.sample(at(i * 5m).wall, 20, Measure(measured), 60), at(i * 5m))
+    fed = F64(controller.rate_after_step(i * 5m)) / 100
+    residual += (fed - 0.2 - 0.03 * residual) * 60 / 20 / 12
+  }
+
+  residual
+}
+
+test "with blowdown, the trim brings the residual to its setpoint" {
+  expect (settled_residual(0) - 23.08).abs() < 0.01
+  expect (settled_residual(2) - 30).abs() < 0.01
 }
