@@ -50,7 +50,7 @@ readings don't wait for that.
 
 The command is command.json in the `--pump` folder, which has to exist. The two times are how the
 program remembers the date of the last reading that it used, and when that arrived. They're absent
-until it has used one.
+until it has used one. The number `trim_mg_l` follows them, unless the trim is 0.
 
     {"strokes_per_minute":40.0,"latest_reading":"2027-01-07T08:00:00.000Z","received_at":"2027-01-07T08:00:02.000Z"}
 
@@ -58,7 +58,8 @@ until it has used one.
 step would overwrite the edit, and could move the pump by more than the cap.
 
 ## The rate
-    dose, in mg/L      = ratio × oxygen_ppb / 1000 + gain × (setpoint − residual_ppm), or 0 if that's less
+    gap                = setpoint − residual_ppm
+    dose, in mg/L      = ratio × oxygen_ppb / 1000 + gain × gap + trim, or 0 if that's less
     strokes per minute = dose × flow in L/min / stroke-mg, to the nearest tenth
 
 Every `--step-every` (5 s), the program takes at most one step, of at most `--max-step`:
@@ -70,6 +71,43 @@ Every `--step-every` (5 s), the program takes at most one step, of at most `--ma
 A reading is valid if it's whole, passes its checksum, is newer than the latest one used and any
 that's waiting for its step, and is dated within `--stale-after` of this machine's clock. NOTES.md
 has the finer rules.
+
+## The trim
+Blowdown and a weak solution lose sulfite, so the residual settles below its setpoint. The program
+can slowly learn the missing dose, which is the trim. It's off by default. To turn it on, add these
+options, as a starting point:
+
+    --gain 0.1 --trim-limit 2
+
+| Option | Range | Default | What it is |
+|-|-|-|-|
+| `--trim-limit` | 0 to 100 | 0 | The largest trim either way, in mg/L |
+| `--trim-gain` | 0 to 10 | 0.01 | The mg/L learned per hour for each ppm of gap. 0 freezes the trim |
+| `--idle-flow` | 0 to 1000000 | 0 | The flow, in m³/h, at or below which nothing is learned |
+
+Each has up to three decimals. The trim starts at 0, and may be negative. A step that uses a reading
+works out its rate with the trim as it stood. Then the trim changes by
+
+    trim-gain × gap × the hours between this reading's date and that of the last one used
+
+That's rounded to nine decimals, a half away from zero, and the trim stops at its limit. A reading
+still sets the rate, but teaches nothing, if it:
+- is the first ever used, or is dated more than `--stale-after` after the last one used;
+- has a flow at or below `--idle-flow`;
+- would raise the trim, when the new rate is below what it called for, or is the pump's maximum;
+- would lower the trim, when the new rate is above what it called for, or is the pump's minimum.
+
+The next reading's hours count from it all the same. One that's skipped, or replaced before its
+step, counts for nothing. While readings are stale the trim is kept, and isn't added to the safe
+rate.
+
+Each "rate computed" line in the log has the `trim` after its step. A reading that takes the trim to
+either limit also warns "trim is at its limit".
+
+A restart carries on from the trim in the command. If that's beyond the limit, the first command
+cuts it, without moving the rate. So **starting once with a limit of 0, or without `--trim-limit`,
+clears the trim.** Do that before going back to a build that has no trim, which would refuse the
+command.
 
 ## What's proved
 **The command**
@@ -102,8 +140,18 @@ has the finer rules.
 **The dose**
 - Every option reaches the loop as it was parsed, and the rate that a reading calls for is exactly
   the formula above, with a half rounded up.
-- At the same flow, more oxygen never calls for a lower rate, nor a higher residual for a higher one.
-  The limits and the cap never reverse that.
+- At the same flow and trim, more oxygen never calls for a lower rate, nor a higher residual for a
+  higher one. The limits and the cap never reverse that.
+
+**The trim**
+- Every command's trim is within the limit, and all of the above holds whatever the trim is.
+- A run starts from the saved trim, cut to the limit, or from 0 if there's no command.
+- After that, only a step on an accepted reading changes it, exactly as the rules above say. The
+  new trim is saved in the same command as that reading's date, which is later than the last one
+  used. So neither a restart nor another try at a write learns from a reading twice.
+- It only rises when the residual is low, and the new rate is under the pump's maximum and isn't
+  held down by the cap. It only falls when the residual is high, and the new rate is over the
+  minimum and isn't held up by the cap.
 
 The proofs stop at Stet's library and the operating system. They take it on trust that the clocks
 are right, that a save is atomic and durable, and that the library reads options, numbers, dates and
@@ -115,9 +163,12 @@ say what's written, and not what the pump does with it.
 - That a wait lasts about `--step-every`, even amid bad files, with a file or a drop folder that
   doesn't answer, or with a log that nobody reads, and that the program runs until it's signaled. So
   reaching the safe rate *on time* is only tested.
-- The options' names and defaults, the command file's name, and what's logged.
-- That the command file stays whole through crashes, power cuts and disk faults, on a simulated
-  machine, and that two copies don't both command the pump, even if its folder is replaced.
+- The options' names and defaults, the command file's name, that a trim of 0 is left out of it, and
+  what's logged.
+- That the command file stays whole, and its trim true to its reading, through crashes, power cuts
+  and disk faults, on a simulated machine. And that two copies don't both command the pump, even if
+  its folder is replaced.
+- That the trim brings the residual to its setpoint, in a simple model of a boiler with blowdown.
 - The whole program against a plain model, with restarts and power cuts.
 
 The options' ranges, and the saved rate's, are checked when the program starts.
