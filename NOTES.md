@@ -1,7 +1,9 @@
 # Notes
 
 ## Open questions
-None.
+- Should the trim rise while the dose is at `--max-dose`? The ticket for the ceiling doesn't say. The
+  pump can't be given more then, so rule 8 is taken to forbid it, even for a dose of exactly
+  `--max-dose`, as it does at exactly the pump's maximum. The trim may still fall, as it may there.
 
 ## Rules that must always hold
 1. The pump is never told to run below its minimum or above its maximum.
@@ -14,10 +16,12 @@ None.
    for more.
 7. The pump controller never sees a half-written command.
 8. The trim stays within its limit, and never winds up: no reading raises it when the pump can't
-   give more, or lowers it when the pump can't give less.
+   give more, or lowers it when the pump can't give less. It can't give more at the dose's ceiling.
 9. Only a reading that's used teaches the trim, and only once, whatever the crashes, restarts or
    failed writes.
 10. The pump's limits, the cap and the move to the safe rate hold whatever the trim.
+11. No reading calls for a dose above `--max-dose`.
+12. Without `--max-dose` there's no ceiling, and it has no effect on any command.
 
 ## Other rules
 - With no command file, the first command is the safe rate. A damaged one stops the program from
@@ -39,8 +43,10 @@ None.
   rate goes to the safe rate. To recover, stop the program and delete `latest_reading` from
   command.json. The trim is kept, and the next reading counts as the first ever used.
 - Of two readings with the same time, the first to be read is used.
-- For learning, what a reading calls for is the rate to the nearest tenth, before the pump's limits
-  and the cap. It's `wanted` in the log.
+- For learning, what a reading calls for is the rate to the nearest tenth, after the dose's ceiling
+  and before the pump's limits and the cap. It's `wanted` in the log.
+- A dose that's cut warns even if the cut makes no difference to the rate, as with no flow. It warns
+  once, however many tries its command takes to write.
 - A saved trim that's cut to the limit at a start doesn't warn that it's at its limit. A reading
   that takes the trim from one limit straight to the other does.
 - The command and the log give the trim with all nine decimals. A saved trim that needs more, or is
