@@ -4,7 +4,7 @@ import ./samples
 // With these, a reading at 60 m³/h and the setpoint calls for one stroke a minute per ppb.
 const plant = Settings {
   limits: Limits { min_rate: 5, max_rate: 120, safe_rate: 30, max_step: 10 },
-  dosing: Dosing { setpoint_ppm: 30, ratio: 10, gain: 0.5, stroke_mg: 10 },
+  dosing: Dosing { setpoint_ppm: 30, ratio: 10, gain: 0.5, stroke_mg: 10, max_dose: none },
   trimming: Trimming { limit: 0, gain: 0.01, idle_flow: 0 },
   stale_after: 5m,
 }

@@ -15,26 +15,34 @@ pub type Gap = Thousandths where -1_000_000 <= it <= 1_000_000
 pub type Ratio = Thousandths where 0 < it <= 100
 pub type Gain = Thousandths where 0 <= it <= 10
 pub type StrokeMass = Thousandths where 0 < it <= 1_000_000
+pub type MaxDose = Thousandths where 0 < it <= 1000
 
 pub data Dosing {
   setpoint_ppm: Measure,
   ratio: Ratio,           // The mass of sulfite that's fed for each unit mass of oxygen.
   gain: Gain,             // The extra ppm in the feedwater for each ppm that the residual is low.
   stroke_mg: StrokeMass,  // The sulfite that one stroke delivers.
+  max_dose: MaxDose?,     // The ceiling on the dose, in mg/L, if there is one.
 }
 
 const billion = 1_000_000_000
 
 pub fn Dosing.gap(self, sample: Reading) -> Gap { @setpoint_ppm - sample.residual_ppm }
 
-// Returns the sulfite to add to each liter of feedwater, in billionths of a milligram. That's small
-// enough that nothing is rounded.
-fn Dosing.per_liter(self, sample: Reading, trim: Trim) -> Int {
+// Returns the sulfite to add to each liter of feedwater if there were no ceiling, in mg. Billionths
+// are small enough that nothing is rounded.
+fn Dosing.uncut_dose(self, sample: Reading, trim: Trim) -> Billionths {
   demand = @ratio.units * sample.oxygen_ppb.units
   correction = @gain.units * @gap(sample).units * 1000
 
   // A high residual or a negative trim can cancel the demand, but a pump can't take sulfite out.
-  max(demand + correction + trim.units, 0)
+  Billionths.units(max(demand + correction + trim.units, 0))
+}
+
+fn Dosing.ceiling(self) -> Billionths? { Billionths.units((try @max_dose).units * 1_000_000) }
+
+fn Dosing.cut(self, dose: Billionths) -> Billionths {
+  if @ceiling() is some(ceiling) { min(dose, ceiling) } else { dose }
 }
 
 // Whether `rate` is what README's formula gives, to the nearest tenth, with a half rounded up.
@@ -42,8 +50,13 @@ fn Dosing.per_liter(self, sample: Reading, trim: Trim) -> Int {
 // multiplied out so that they're exact.
 spec fn Dosing.calls_for(self, sample: Reading, trim: Trim, rate: Rate) -> Bool {
   gap = @setpoint_ppm.units - sample.residual_ppm.units
-  picograms_a_liter =
-    max(@ratio.units * sample.oxygen_ppb.units + 1000 * @gain.units * gap + trim.units, 0)
+  uncut = max(@ratio.units * sample.oxygen_ppb.units + 1000 * @gain.units * gap + trim.units, 0)
+  picograms_a_liter = if @max_dose is some(most) {
+    min(uncut, 1_000_000 * most.units)
+  } else {
+    uncut
+  }
+
   picograms_an_hour = picograms_a_liter * sample.flow_m3h.units
 
   // This is what one stroke a minute delivers in an hour. The bounds on the rate are in twentieths.
@@ -55,8 +68,10 @@ pub fn Dosing.wanted_rate(self, sample: Reading, trim: Trim) -> Rate {
   claim @calls_for(sample, trim, result)
   claim never panics
 
+  dose = @cut(@uncut_dose(sample, trim))
+
   // A thousandth of a cubic meter is a liter.
-  needed_hourly = i128(@per_liter(sample, trim)) * sample.flow_m3h.units
+  needed_hourly = i128(dose.units) * sample.flow_m3h.units
 
   // What a tenth of a stroke a minute delivers in an hour, which is six strokes.
   tenth_hourly = 6 * @stroke_mg.units * (billion / 1000)

@@ -8,7 +8,7 @@ import sockets
 import tasks
 import ./command_file
 import ./controller { Controller, OutOfReach, Settings }
-import ./dose { Dosing, Gain, Rate, Ratio, StrokeMass }
+import ./dose { Dosing, Gain, MaxDose, Rate, Ratio, StrokeMass }
 import ./follower
 import ./intake
 import ./json_log { Backlog, JsonLog }
@@ -37,6 +37,7 @@ data Options {
   stale_after: Duration = 5m,  // how long to hold the rate with no valid reading
   ratio: Ratio = 7.88,         // parts of sulfite for each part of oxygen
   gain: Gain = 0.5,            // extra ppm to feed for each ppm that the residual is low
+  max_dose: MaxDose?,          // the largest dose, in mg/L, with no ceiling by default
   trim_limit: TrimLimit = 0,   // the largest trim either way, in mg/L, where 0 turns it off
   trim_gain: TrimGain = 0.01,  // mg/L of trim to learn in an hour for each ppm of gap
   idle_flow: Measure = 0,      // the flow, in m3/h, at or below which no trim is learned
@@ -60,7 +61,13 @@ fn Options.settings(self) -> Settings {
       safe_rate: @safe_rate,
       max_step: @max_step,
     },
-    dosing: Dosing { setpoint_ppm: @setpoint, ratio: @ratio, gain: @gain, stroke_mg: @stroke_mg },
+    dosing: Dosing {
+      setpoint_ppm: @setpoint,
+      ratio: @ratio,
+      gain: @gain,
+      stroke_mg: @stroke_mg,
+      max_dose: @max_dose,
+    },
     trimming: Trimming { limit: @trim_limit, gain: @trim_gain, idle_flow: @idle_flow },
     stale_after: @stale_after,
   }
@@ -83,6 +90,7 @@ fn serve(options: Options) -> u8 {
       and dosing.ratio == options.ratio
       and dosing.gain == options.gain
       and dosing.stroke_mg == options.stroke_mg
+      and dosing.max_dose == options.max_dose
       and trimming.limit == options.trim_limit
       and trimming.gain == options.trim_gain
       and trimming.idle_flow == options.idle_flow

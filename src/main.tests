@@ -229,6 +229,10 @@ test "settings that can't work are refused" with scenarios {
     ("--stroke-mg 10", "--stroke-mg 0"),
     ("--ratio 10", "--step-every 0s"),
     ("--ratio 10", "--stale-after 5s"),
+    ("--ratio 10", "--max-dose 0"),
+    ("--ratio 10", "--max-dose -1"),
+    ("--ratio 10", "--max-dose 0.0001"),
+    ("--ratio 10", "--max-dose 1000.001"),
     ("--ratio 10", "--trim-limit -1"),
     ("--ratio 10", "--trim-limit 100.001"),
     ("--ratio 10", "--trim-limit 0.0001"),
@@ -889,6 +893,90 @@ test "whatever fails, each reading that's used teaches the trim once" with scena
     }
 
     expect report(28, first + 30m).1 == 0.01
+  })
+}
+
+// With these, a reading at 60 m³/h calls for 100 strokes a minute for each mg/L of its dose.
+const unlimited = plant.replace("--max-step 10", "--max-step 200") + " --gain 0.1"
+const limited = unlimited + " --max-dose 0.8"
+
+// Drops a reading that's dated now, and returns the rate after its step.
+fn rate_for(oxygen: Measure, residual: Measure, flow: Measure = 60) -> Rate {
+  drop("latest", samples.file(Clock.now(), oxygen, residual, flow))
+  rate_after(5s)
+}
+
+test "--max-dose may be from 0.001 to 1000" with scenarios {
+  (max_dose, expected) = each(("0.001", Rate(5)), ("1000", Rate(120)))
+  at_plant(() => {
+    process = start("{unlimited} --max-dose {max_dose}")
+    expect rate_for(400, 28) == expected and process.exit_code() is none
+  })
+}
+
+test "a dose above the ceiling is cut to it" with scenarios {
+  at_plant(() => {
+    process = start(limited)
+    expect rate_for(20, 28) == 40
+    expect rate_for(400, 28) == 80
+    expect times_logged(process, `"wanted":"80.0","rate":"80.0"`) == 1
+    expect saved_text().count("\":") == 3  // The command has only the rate and the two times.
+  })
+}
+
+test "without --max-dose there's no ceiling" with scenarios {
+  at_plant(() => {
+    process = start(unlimited)
+    expect [rate_for(20, 28), rate_for(400, 28)] == [40, 120]
+    expect times_logged(process, `"wanted":"420.0","rate":"120.0"`) == 1
+  })
+}
+
+test "a dose of exactly the ceiling isn't cut" with scenarios {
+  at_plant(() => {
+    _ = start(limited)
+    expect rate_for(80, 30) == 80
+    expect rate_for(80.001, 30) == 80
+  })
+}
+
+test "the rate for a dose that's cut follows the flow" with scenarios {
+  at_plant(() => {
+    _ = start(limited)
+    expect [rate_for(400, 30, flow: 15), rate_for(400, 30, flow: 45)] == [20, 60]
+  })
+}
+
+test "the gap counts toward the ceiling, either way" with scenarios {
+  at_plant(() => {
+    _ = start(limited)
+    expect rate_for(0, 10) == 80
+    expect rate_for(100, 35) == 50
+  })
+}
+
+test "the trim counts toward the ceiling, either way" with scenarios {
+  (trim_mg_l, oxygen, expected) =
+    each((Billionths(0.5), Measure(40), Rate(80)), (Billionths(-0.5), Measure(100), Rate(50)))
+  at_plant(() => {
+    leave_command(Command { strokes_per_minute: 30, trim_mg_l })
+    _ = start(limited + " --trim-limit 2 --trim-gain 0")
+    expect rate_for(oxygen, 30) == expected
+  })
+}
+
+test "the ceiling doesn't touch the safe rate" with scenarios {
+  at_plant(() => {
+    _ = start(unlimited + " --max-dose 0.1 --stale-after 2s --step-every 100ms")
+    drop("reading", samples.file(Clock.now(), 20, 30, 60))
+    expect [rate_after(1s), rate_after(2s)] == [10, 30]
+  })
+}
+
+test "the cap and the pump's minimum outrank the ceiling" with scenarios {
+  at_plant(() => {
+    _ = start(plant + " --max-dose 0.01")
+    expect List.filled_by(4, _ => rate_for(400, 30)) == [20, 10, 5, 5]
   })
 }
 
