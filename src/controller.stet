@@ -160,6 +160,7 @@ pub spec fn Settings.teaches(self, was: Command, sample: Reading, next: Command)
       and sample.flow_m3h > @trimming.idle_flow
       and (if gap > 0 {
         wanted <= rate < @limits.max_rate
+          and @dosing.has_room_above(@dosing.formula(sample, was.trim_mg_l))
       } else {
         @limits.min_rate < rate <= wanted
       }) {
@@ -247,6 +248,7 @@ fn Settings.trim_after(self, before: Command, sample: Reading, wanted: Rate, rat
   // A gap that the pump is held back from closing would wind the trim up.
   adjusted = @trimming.adjusted(kept, @dosing.gap(sample), elapsed)
   if adjusted > kept and (rate < wanted or rate == @limits.max_rate) { return kept }
+  if adjusted > kept and @dosing.is_at_ceiling(sample, kept) { return kept }
   if adjusted < kept and (rate > wanted or rate == @limits.min_rate) { return kept }
   adjusted
 }

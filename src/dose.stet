@@ -45,12 +45,26 @@ fn Dosing.cut(self, dose: Billionths) -> Billionths {
   if @ceiling() is some(ceiling) { min(dose, ceiling) } else { dose }
 }
 
+// Whether the ceiling leaves no room for a larger dose than this reading's.
+pub fn Dosing.is_at_ceiling(self, sample: Reading, trim: Trim) -> Bool {
+  @ceiling() is some(ceiling) and @uncut_dose(sample, trim) >= ceiling
+}
+
+// README's dose before the ceiling, in billionths of a mg/L.
+pub spec fn Dosing.formula(self, sample: Reading, trim: Billionths) -> Int {
+  gap = @setpoint_ppm.units - sample.residual_ppm.units
+  max(@ratio.units * sample.oxygen_ppb.units + 1000 * @gain.units * gap + trim.units, 0)
+}
+
+pub spec fn Dosing.has_room_above(self, billionths: Int) -> Bool {
+  if @max_dose is some(most) { billionths < 1_000_000 * most.units } else { true }
+}
+
 // Whether `rate` is what README's formula gives, to the nearest tenth, with a half rounded up.
 // The trim's `units` are billionths and the other values' are thousandths. Both sides are
 // multiplied out so that they're exact.
 spec fn Dosing.calls_for(self, sample: Reading, trim: Trim, rate: Rate) -> Bool {
-  gap = @setpoint_ppm.units - sample.residual_ppm.units
-  uncut = max(@ratio.units * sample.oxygen_ppb.units + 1000 * @gain.units * gap + trim.units, 0)
+  uncut = @formula(sample, trim)
   picograms_a_liter = if @max_dose is some(most) {
     min(uncut, 1_000_000 * most.units)
   } else {

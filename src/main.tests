@@ -980,6 +980,28 @@ test "the cap and the pump's minimum outrank the ceiling" with scenarios {
   })
 }
 
+// A residual of 24 makes a dose of exactly the ceiling.
+test "the trim doesn't rise while the dose is at its ceiling" with scenarios {
+  at_plant(() => {
+    began = Clock.now()
+    _ = start(trimmed + " --max-dose 0.8")
+    expect report(10, began - 90m) == (80, 0)
+    expect report(10, began - 60m) == (80, 0)
+    expect report(24, began - 30m) == (80, 0)
+    expect report(24.001, began) == (80, 0.029995)
+  })
+}
+
+test "a trim that holds the dose at its ceiling may fall, but doesn't rise" with scenarios {
+  at_plant(() => {
+    began = Clock.now()
+    leave_command(Command { strokes_per_minute: 80, latest_reading: began - 90m, trim_mg_l: 1.5 })
+    _ = start(trimmed + " --max-dose 0.8")
+    expect report(29, began - 60m) == (80, 1.5)
+    expect report(32, began - 30m) == (80, 1.49)
+  })
+}
+
 // The residual is this many tenths of a ppm below its setpoint.
 type Gap = Int where -20 <= it <= 20
 
