@@ -49,6 +49,7 @@ pub data Step {
   target: Rate,
   trim: Billionths,  // As the step left it.
   has_moved_trim_to_limit: Bool = false,
+  dose_over_ceiling: Billionths? = none,  // The reading's dose before the cut, if it was cut.
 }
 
 pub spec fn is_later(taken_at: Moment, than: Moment?) -> Bool {
@@ -233,7 +234,8 @@ pub fn Controller.step(edit self, now: MonotonicTime) -> Step? {
   @command.received_at = used.at
 
   has_moved_trim_to_limit = learned != before.trim_mg_l and @settings.trimming.is_at_limit(learned)
-  Step { ..step, trim: learned, has_moved_trim_to_limit }
+  dose_over_ceiling = @settings.dosing.dose_over_ceiling(used.sample, Trim(before.trim_mg_l))
+  Step { ..step, trim: learned, has_moved_trim_to_limit, dose_over_ceiling }
 }
 
 // Returns the trim after a step from `before` to `rate`, on a reading that called for `wanted`.

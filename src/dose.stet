@@ -45,6 +45,12 @@ fn Dosing.cut(self, dose: Billionths) -> Billionths {
   if @ceiling() is some(ceiling) { min(dose, ceiling) } else { dose }
 }
 
+// Returns the dose as it was before the cut, or none if the ceiling doesn't cut it.
+pub fn Dosing.dose_over_ceiling(self, sample: Reading, trim: Trim) -> Billionths? {
+  dose = @uncut_dose(sample, trim)
+  if @cut(dose) < dose { dose } else { none }
+}
+
 // Whether the ceiling leaves no room for a larger dose than this reading's.
 pub fn Dosing.is_at_ceiling(self, sample: Reading, trim: Trim) -> Bool {
   @ceiling() is some(ceiling) and @uncut_dose(sample, trim) >= ceiling

@@ -184,6 +184,10 @@ fn log_step(step: Step) {
     :stale => logging.warn("moving to the safe rate", [("rate", "{step.to}")])
   }
 
+  if step.dose_over_ceiling is some(uncut) {
+    logging.warn("dose is limited", [("dose", "{uncut}")])
+  }
+
   if step.to != step.target {
     fields: List<(LogLine, LogLine)> = [
       ("from", "{step.from}"),

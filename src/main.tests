@@ -785,12 +785,16 @@ test "a change is rounded to nine decimals, a half away from zero" with scenario
   })
 }
 
-// Returns the trim that each warning gave.
-fn limit_warnings(process: HostProcess) -> List<Text> {
+// Returns the value in each warning that has this message and this one field.
+fn warnings(process: HostProcess, message: Str, field: Str) -> List<Text> {
   process.stderr().lines().filter_map(line => {
-    (_, rest) = line.cut_text(`"level":"warn","msg":"trim is at its limit","trim":"`)
+    (_, rest) = line.cut_text("\"level\":\"warn\",\"msg\":\"{message}\",\"{field}\":\"")
     Text((try rest).trim_suffix("\"}"))
   })
+}
+
+fn limit_warnings(process: HostProcess) -> List<Text> {
+  warnings(process, "trim is at its limit", "trim")
 }
 
 test "the trim stops at its limit, and only the reading that takes it there warns" with scenarios {
@@ -906,6 +910,10 @@ fn rate_for(oxygen: Measure, residual: Measure, flow: Measure = 60) -> Rate {
   rate_after(5s)
 }
 
+fn dose_warnings(process: HostProcess) -> List<Text> {
+  warnings(process, "dose is limited", "dose")
+}
+
 test "--max-dose may be from 0.001 to 1000" with scenarios {
   (max_dose, expected) = each(("0.001", Rate(5)), ("1000", Rate(120)))
   at_plant(() => {
@@ -914,11 +922,11 @@ test "--max-dose may be from 0.001 to 1000" with scenarios {
   })
 }
 
-test "a dose above the ceiling is cut to it" with scenarios {
+test "a dose above the ceiling is cut to it, with a warning" with scenarios {
   at_plant(() => {
     process = start(limited)
-    expect rate_for(20, 28) == 40
-    expect rate_for(400, 28) == 80
+    expect rate_for(20, 28) == 40 and times_logged(process, `"level":"warn"`) == 0
+    expect rate_for(400, 28) == 80 and dose_warnings(process) == ["4.200000000"]
     expect times_logged(process, `"wanted":"80.0","rate":"80.0"`) == 1
     expect saved_text().count("\":") == 3  // The command has only the rate and the two times.
   })
@@ -927,49 +935,54 @@ test "a dose above the ceiling is cut to it" with scenarios {
 test "without --max-dose there's no ceiling" with scenarios {
   at_plant(() => {
     process = start(unlimited)
-    expect [rate_for(20, 28), rate_for(400, 28)] == [40, 120]
+    expect [rate_for(20, 28), rate_for(400, 28)] == [40, 120] and dose_warnings(process).is_empty()
     expect times_logged(process, `"wanted":"420.0","rate":"120.0"`) == 1
   })
 }
 
 test "a dose of exactly the ceiling isn't cut" with scenarios {
   at_plant(() => {
-    _ = start(limited)
-    expect rate_for(80, 30) == 80
-    expect rate_for(80.001, 30) == 80
+    process = start(limited)
+    expect rate_for(80, 30) == 80 and dose_warnings(process).is_empty()
+    expect rate_for(80.001, 30) == 80 and dose_warnings(process) == ["0.800010000"]
   })
 }
 
 test "the rate for a dose that's cut follows the flow" with scenarios {
   at_plant(() => {
-    _ = start(limited)
+    process = start(limited)
     expect [rate_for(400, 30, flow: 15), rate_for(400, 30, flow: 45)] == [20, 60]
+    expect dose_warnings(process) == ["4.000000000", "4.000000000"]
+    expect rate_for(400, 30, flow: 0) == 5 and dose_warnings(process).size == 3
   })
 }
 
 test "the gap counts toward the ceiling, either way" with scenarios {
   at_plant(() => {
-    _ = start(limited)
-    expect rate_for(0, 10) == 80
-    expect rate_for(100, 35) == 50
+    process = start(limited)
+    expect rate_for(0, 10) == 80 and dose_warnings(process) == ["2.000000000"]
+    expect rate_for(100, 35) == 50 and dose_warnings(process) == ["2.000000000"]
   })
 }
 
 test "the trim counts toward the ceiling, either way" with scenarios {
-  (trim_mg_l, oxygen, expected) =
-    each((Billionths(0.5), Measure(40), Rate(80)), (Billionths(-0.5), Measure(100), Rate(50)))
+  (trim_mg_l, oxygen, expected, warned) = each(
+    (Billionths(0.5), Measure(40), Rate(80), "0.900000000"),
+    (Billionths(-0.5), Measure(100), Rate(50), ""),
+  )
   at_plant(() => {
     leave_command(Command { strokes_per_minute: 30, trim_mg_l })
-    _ = start(limited + " --trim-limit 2 --trim-gain 0")
-    expect rate_for(oxygen, 30) == expected
+    process = start(limited + " --trim-limit 2 --trim-gain 0")
+    expect rate_for(oxygen, 30) == expected and dose_warnings(process).join(" ") == warned
   })
 }
 
 test "the ceiling doesn't touch the safe rate" with scenarios {
   at_plant(() => {
-    _ = start(unlimited + " --max-dose 0.1 --stale-after 2s --step-every 100ms")
+    process = start(unlimited + " --max-dose 0.1 --stale-after 2s --step-every 100ms")
     drop("reading", samples.file(Clock.now(), 20, 30, 60))
     expect [rate_after(1s), rate_after(2s)] == [10, 30]
+      and dose_warnings(process) == ["0.200000000"]
   })
 }
 
@@ -977,6 +990,30 @@ test "the cap and the pump's minimum outrank the ceiling" with scenarios {
   at_plant(() => {
     _ = start(plant + " --max-dose 0.01")
     expect List.filled_by(4, _ => rate_for(400, 30)) == [20, 10, 5, 5]
+  })
+}
+
+test "a reading that's skipped or replaced doesn't warn of its dose" with scenarios {
+  at_plant(() => {
+    process = start(limited)
+    drop("replaced", calling_for(400))
+    wait(1s)
+    expect rate_for(20, 28) == 40
+    drop("older", calling_for(400, 1m))
+    drop("altered", calling_for(400).replace("ppb=400", "ppb=401"))
+    expect rate_after(5s) == 40 and dose_warnings(process).is_empty()
+    expect times_logged(process, "reading replaced before its step") == 1
+    expect times_logged(process, "reading skipped") == 2
+  })
+}
+
+test "a dose that's cut warns once, however many tries its command takes" with scenarios {
+  at_plant(() => {
+    process = start(limited)
+    set_disk_fault(:full)
+    expect [rate_for(400, 30), rate_after(20s)] == [30, 30]
+    set_disk_fault(:ok)
+    expect rate_after(20s) == 80 and dose_warnings(process) == ["4.000000000"]
   })
 }
 
@@ -996,9 +1033,12 @@ test "a trim that holds the dose at its ceiling may fall, but doesn't rise" with
   at_plant(() => {
     began = Clock.now()
     leave_command(Command { strokes_per_minute: 80, latest_reading: began - 90m, trim_mg_l: 1.5 })
-    _ = start(trimmed + " --max-dose 0.8")
+    process = start(trimmed + " --max-dose 0.8")
     expect report(29, began - 60m) == (80, 1.5)
     expect report(32, began - 30m) == (80, 1.49)
+
+    // Each dose has the trim as it stood before its step.
+    expect dose_warnings(process) == ["1.800000000", "1.500000000"]
   })
 }
 
