@@ -1058,20 +1058,29 @@ table TrimRoom | option: Str          | billionths: Int {
   wide         | " --trim-limit 2"    | 2_000_000_000
 }
 
+table Ceiling | option: Str       | billionths: Int? {
+  off         | ""                | none
+  low         | " --max-dose 0.3" | 300_000_000
+  high        | " --max-dose 1.5" | 1_500_000_000
+}
+
 // The model is written from SPEC.md and README.md, and shares no code with the program. A restart
-// changes nothing in it. Its rates are in tenths, and its trim is in billionths.
-test "it matches a plain model" (events: Events, room: TrimRoom) with scenarios {
+// changes nothing in it. Its rates are in tenths, and its trim and doses are in billionths.
+test "it matches a plain model" (events: Events, room: TrimRoom, ceiling: Ceiling) with scenarios {
   at_plant(() => {
-    arguments =
-      plant + " --step-every 1s --stale-after 200s --trim-gain 3 --idle-flow 30" + room.option
+    arguments = plant
+      + " --step-every 1s --stale-after 200s --trim-gain 3 --idle-flow 30"
+      + room.option
+      + ceiling.option
     var process = start_command(arguments)
     wait(500ms)
 
     // Times are whole seconds from here, and each step is half a second after one.
     began = Clock.now()
     var now = 0, expected = 300, learned = 0, latest: Int? = none, stale_at = 200
+    var warned: List<Text> = []
     for index, event in events {
-      var wanted: Int? = none, change = 0, seconds = 1
+      var wanted: Int? = none, change = 0, seconds = 1, is_at_ceiling = false
       match event {
         :report(ppb, gap, age, is_whole, is_idle) => {
           taken = now - Int(age)
@@ -1080,7 +1089,10 @@ test "it matches a plain model" (events: Events, room: TrimRoom) with scenarios 
           file = samples.file(began + taken * 1s, Measure(ppb), residual, Measure(flow))
           drop("{index}", if is_whole { file } else { file.first_bytes(Int(ppb) % file.size) })
           if is_whole and (latest is none or latest is some(used) and taken > used) {
-            per_liter = max((Int(ppb) + 5 * gap) * 10_000_000 + learned, 0)
+            uncut = max((Int(ppb) + 5 * gap) * 10_000_000 + learned, 0)
+            per_liter = min(uncut, ceiling.billionths else uncut)
+            if per_liter < uncut { warned.push("{Billionths.units(uncut)}") }
+            is_at_ceiling = per_liter == ceiling.billionths
             wanted = (per_liter * flow + 30_000_000) / 60_000_000
             if not is_idle and latest is some(previous) and taken - previous <= 200 {
               change = gap.sign() * ((gap.abs() * 300_000_000 * (taken - previous) + 1800) / 3600)
@@ -1096,6 +1108,7 @@ test "it matches a plain model" (events: Events, room: TrimRoom) with scenarios 
           if is_power_cut { scenarios.power_loss() } else { process.signal(:kill) }
           wait(500ms)
           process = start_command(arguments)
+          warned.clear()
           wait(500ms)
           now += 1
         }
@@ -1105,7 +1118,7 @@ test "it matches a plain model" (events: Events, room: TrimRoom) with scenarios 
         if now >= stale_at { wanted = 300 }
         if wanted is some(goal) {
           expected += (goal.clamp(50, 1200) - expected).clamp(-100, 100)
-          may_rise = expected >= goal and expected < 1200
+          may_rise = expected >= goal and expected < 1200 and not is_at_ceiling
           may_fall = expected <= goal and expected > 50
           if change > 0 and may_rise { learned = min(learned + change, room.billionths) }
           if change < 0 and may_fall { learned = max(learned + change, -room.billionths) }
@@ -1115,6 +1128,8 @@ test "it matches a plain model" (events: Events, room: TrimRoom) with scenarios 
         wait(1s)
         expect rate_and_trim() == (Rate(Tenths.units(expected)), Billionths.units(learned))
       }
+
+      expect dose_warnings(process) == warned
     }
   })
 }

@@ -127,3 +127,13 @@ wait_for rate_is 35.0
 
 kill -TERM $follower
 wait $follower
+
+echo "The largest oxygen is cut to the ceiling on the dose."
+start --gain 0 --max-dose 0.4
+reading 1000000 > drop/air-leak
+wait_for logged '"level":"warn","msg":"dose is limited","dose":"10000.000000000"'
+logged '"wanted":"40.0"'
+wait_for rate_is 40.0
+
+kill -TERM $follower
+wait $follower
