@@ -198,14 +198,30 @@ pub fn Controller.step(edit self, now: MonotonicTime) -> Step? {
     }
   }
 
-  // The trim never winds up. It only rises while the residual is low and the pump has room to give
-  // more, and only falls while the residual is high and the pump has room to give less.
+  // However wrong a reading is, it never speeds the pump up to feed more than the ceiling.
+  claim if now < @stale_at and @command.strokes_per_minute > was.strokes_per_minute {
+    old @waiting is some(Received { sample, .. })
+      and not @settings.dosing.overfeeds(sample.flow_m3h, @command.strokes_per_minute)
+  }
+
+  // A step reports a cut just when it uses a reading whose dose was cut.
+  claim result?.dose_over_ceiling
+    == if now < @stale_at and old @waiting is some(next) {
+      @settings.dosing.dose_over_ceiling(next.sample, Trim(was.trim_mg_l))
+    } else {
+      none
+    }
+
+  // The trim never winds up. It only rises while the residual is low and the pump and the ceiling
+  // have room for more, and only falls while the residual is high and the pump has room to give
+  // less.
   claim if @command.trim_mg_l != was.trim_mg_l {
     old @waiting is some(Received { sample, .. })
       and result is some(step)
       and if @command.trim_mg_l > was.trim_mg_l {
         sample.residual_ppm < @settings.dosing.setpoint_ppm
           and step.target <= @command.strokes_per_minute < limits.max_rate
+          and @settings.dosing.has_room_above(@settings.dosing.formula(sample, was.trim_mg_l))
       } else {
         sample.residual_ppm > @settings.dosing.setpoint_ppm
           and limits.min_rate < @command.strokes_per_minute <= step.target

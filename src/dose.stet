@@ -47,6 +47,10 @@ fn Dosing.cut(self, dose: Billionths) -> Billionths {
 
 // Returns the dose as it was before the cut, or none if the ceiling doesn't cut it.
 pub fn Dosing.dose_over_ceiling(self, sample: Reading, trim: Trim) -> Billionths? {
+  spec uncut = @formula(sample, trim)
+  claim (result is not none) == (@max_dose is some(most) and uncut > 1_000_000 * most.units)
+  claim if result is some(reported) { reported.units == uncut }
+
   dose = @uncut_dose(sample, trim)
   if @cut(dose) < dose { dose } else { none }
 }
@@ -84,8 +88,16 @@ spec fn Dosing.calls_for(self, sample: Reading, trim: Trim, rate: Rate) -> Bool 
   (2 * rate.units - 1) * one_stroke <= 20 * picograms_an_hour < (2 * rate.units + 1) * one_stroke
 }
 
+// Whether `rate` puts more than the ceiling in each liter of this flow, by more than rounding it to
+// a tenth can account for. Both sides are in twentieths of a microgram an hour.
+pub spec fn Dosing.overfeeds(self, flow_m3h: Measure, rate: Rate) -> Bool {
+  @max_dose is some(most)
+    and (2 * rate.units - 1) * 60 * @stroke_mg.units > 20 * most.units * flow_m3h.units
+}
+
 pub fn Dosing.wanted_rate(self, sample: Reading, trim: Trim) -> Rate {
   claim @calls_for(sample, trim, result)
+  claim not @overfeeds(sample.flow_m3h, result)
   claim never panics
 
   dose = @cut(@uncut_dose(sample, trim))
