@@ -21,7 +21,7 @@
    failed writes.
 10. The pump's limits, the cap and the move to the safe rate hold whatever the trim.
 11. No reading calls for a dose above `--max-dose`.
-12. Without `--max-dose` there's no ceiling, and it has no effect on any command.
+12. Without `--max-dose` there's no ceiling, and every command is as it was before that option.
 
 ## Other rules
 - With no command file, the first command is the safe rate. A damaged one stops the program from

@@ -28,9 +28,10 @@ It exits with 0 at SIGTERM, SIGINT or SIGHUP, 1 if it can't start or the pump is
 for a wrong option. **While it isn't running, the command stays as it was,** so have a supervisor
 restart it.
 
-**The pump controller should raise its own alarm when the command is older than the stale timeout.**
-The command is written at each start, for each reading that's used and for each step toward the safe
-rate. So an old one means that readings have stopped, the program is down or its disk has hung.
+**The pump controller should raise its own alarm when the command's `received_at` is older than the
+stale timeout,** or stays absent for that long. That means that readings have stopped, the program is
+down or its disk has hung. The file's own age is a worse guide, since each start rewrites the
+command, and so a program that keeps restarting keeps it looking fresh.
 
 ## The files
 A reading has these five lines, in this order, each ending in LF or CR LF. The time is RFC 3339.
@@ -59,8 +60,17 @@ step would overwrite the edit, and could move the pump by more than the cap.
 
 ## The rate
     gap                = setpoint − residual_ppm
-    dose, in mg/L      = ratio × oxygen_ppb / 1000 + gain × gap + trim, or 0 if that's less
+    dose, in mg/L      = ratio × oxygen_ppb / 1000 + gain × gap + trim, or 0 if that's less,
+                         and then cut to max-dose if it's above that
     strokes per minute = dose × flow in L/min / stroke-mg, to the nearest tenth
+
+`--max-dose` is the ceiling on the dose, in mg/L: above 0 and at most 1000, with up to three
+decimals. Without it there's no ceiling. It limits the harm of a false reading, as when air leaks into
+the oxygen analyzer's sample line, at flows too low for `--max-rate` to help. Each step that uses a
+reading whose dose was cut warns "dose is limited", with the `dose` before the cut.
+
+The ceiling is on what a reading calls for, which is `wanted` in the log. The pump can still feed
+more than that at `--min-rate`, at `--safe-rate`, or while the cap slows its way down.
 
 Every `--step-every` (5 s), the program takes at most one step, of at most `--max-step`:
 - If a valid reading has arrived since the last step, it steps toward the rate that the newest one
@@ -95,6 +105,7 @@ still sets the rate, but teaches nothing, if it:
 - is the first ever used, or is dated more than `--stale-after` after the last one used;
 - has a flow at or below `--idle-flow`;
 - would raise the trim, when the new rate is below what it called for, or is the pump's maximum;
+- would raise the trim, when its dose is at or above `--max-dose`;
 - would lower the trim, when the new rate is above what it called for, or is the pump's minimum.
 
 The next reading's hours count from it all the same. One that's skipped, or replaced before its
@@ -142,6 +153,10 @@ command.
   the formula above, with a half rounded up.
 - At the same flow and trim, more oxygen never calls for a lower rate, nor a higher residual for a
   higher one. The limits and the cap never reverse that.
+- No reading calls for a rate that feeds more than `--max-dose` at that reading's flow, or speeds the
+  pump up to one, apart from the rounding to a tenth of a stroke.
+- A step reports a cut exactly when it uses a reading whose dose was above `--max-dose`, and gives
+  the dose before the cut. Putting that in the log is only tested.
 
 **The trim**
 - Every command's trim is within the limit, and all of the above holds whatever the trim is.
@@ -149,9 +164,9 @@ command.
 - After that, only a step on an accepted reading changes it, exactly as the rules above say. The
   new trim is saved in the same command as that reading's date, which is later than the last one
   used. So neither a restart nor another try at a write learns from a reading twice.
-- It only rises when the residual is low, and the new rate is under the pump's maximum and isn't
-  held down by the cap. It only falls when the residual is high, and the new rate is over the
-  minimum and isn't held up by the cap.
+- It only rises when the residual is low, the dose is under any ceiling, and the new rate is under
+  the pump's maximum and isn't held down by the cap. It only falls when the residual is high, and the
+  new rate is over the minimum and isn't held up by the cap.
 
 The proofs stop at Stet's library and the operating system. They take it on trust that the clocks
 are right, that a save is atomic and durable, and that the library reads options, numbers, dates and
