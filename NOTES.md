@@ -1,8 +1,8 @@
 # Notes
 
 ## Open questions
-- Should the trim rise while the dose is at `--max-dose`? The ticket for the ceiling doesn't say. The
-  pump can't be given more then, so rule 8 is taken to forbid it, even for a dose of exactly
+- Should the trim rise while the dose is at `--max-dose`? The ticket for the ceiling doesn't say.
+  The pump can't be given more then, so rule 8 is taken to forbid it, even for a dose of exactly
   `--max-dose`, as it does at exactly the pump's maximum. The trim may still fall, as it may there.
 
 ## Rules that must always hold

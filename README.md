@@ -29,8 +29,8 @@ for a wrong option. **While it isn't running, the command stays as it was,** so 
 restart it.
 
 **The pump controller should raise its own alarm when the command's `received_at` is older than the
-stale timeout,** or stays absent for that long. That means that readings have stopped, the program is
-down or its disk has hung. The file's own age is a worse guide, since each start rewrites the
+stale timeout,** or stays absent for that long. That means that readings have stopped, the program
+is down or its disk has hung. The file's own age is a worse guide, since each start rewrites the
 command, and so a program that keeps restarting keeps it looking fresh.
 
 ## The files
@@ -65,9 +65,9 @@ step would overwrite the edit, and could move the pump by more than the cap.
     strokes per minute = dose × flow in L/min / stroke-mg, to the nearest tenth
 
 `--max-dose` is the ceiling on the dose, in mg/L: above 0 and at most 1000, with up to three
-decimals. Without it there's no ceiling. It limits the harm of a false reading, as when air leaks into
-the oxygen analyzer's sample line, at flows too low for `--max-rate` to help. Each step that uses a
-reading whose dose was cut warns "dose is limited", with the `dose` before the cut.
+decimals. Without it there's no ceiling. It limits the harm of a false reading, as when air leaks
+into the oxygen analyzer's sample line, at flows too low for `--max-rate` to help. Each step that
+uses a reading whose dose was cut warns "dose is limited", with the `dose` before the cut.
 
 The ceiling is on what a reading calls for, which is `wanted` in the log. The pump can still feed
 more than that at `--min-rate`, at `--safe-rate`, or while the cap slows its way down.
@@ -153,8 +153,8 @@ command.
   the formula above, with a half rounded up.
 - At the same flow and trim, more oxygen never calls for a lower rate, nor a higher residual for a
   higher one. The limits and the cap never reverse that.
-- No reading calls for a rate that feeds more than `--max-dose` at that reading's flow, or speeds the
-  pump up to one, apart from the rounding to a tenth of a stroke.
+- No reading calls for a rate that feeds more than `--max-dose` at that reading's flow, or speeds
+  the pump up to one, apart from the rounding to a tenth of a stroke.
 - A step reports a cut exactly when it uses a reading whose dose was above `--max-dose`, and gives
   the dose before the cut. Putting that in the log is only tested.
 
@@ -165,8 +165,8 @@ command.
   new trim is saved in the same command as that reading's date, which is later than the last one
   used. So neither a restart nor another try at a write learns from a reading twice.
 - It only rises when the residual is low, the dose is under any ceiling, and the new rate is under
-  the pump's maximum and isn't held down by the cap. It only falls when the residual is high, and the
-  new rate is over the minimum and isn't held up by the cap.
+  the pump's maximum and isn't held down by the cap. It only falls when the residual is high, and
+  the new rate is over the minimum and isn't held up by the cap.
 
 The proofs stop at Stet's library and the operating system. They take it on trust that the clocks
 are right, that a save is atomic and durable, and that the library reads options, numbers, dates and
