@@ -123,40 +123,44 @@ command.
 ## What's proved
 **The command**
 - Every command that's written is within the pump's minimum and maximum.
-- Every command is within the cap of the one before it, and a run's first is within the cap of the
-  one that it loaded. After a failed write, only that same command is written next, even if the
-  timeout has run out meanwhile.
+- A run's first command is within the cap (`--max-step`) of the one that it finds in the file. If
+  there's no file, it's the safe rate, whatever the pump was doing.
+- Each later command is within the cap of the one that the run wrote before it. After a failed
+  write, only that same command is written next, even if the timeout has run out meanwhile.
 - From a run's first command on, there are just two reasons for a new one. Once the timeout is over,
   it's a step toward the safe rate. Until then, it's a step toward what an accepted reading calls
   for, and that reading is newer than the last one used. A step goes as far as the cap lets it.
-- The command is only written by an atomic, durable save, and its JSON reads back as exactly that
-  command. A command file that can't be read is never taken for a missing one.
+- The command file is only ever replaced whole, by a save that's flushed to disk, and reads back as
+  exactly what was saved. A file that can't be read is never taken for a missing one.
 
 **The readings**
-- A file parses exactly when it has the five lines above and its checksum matches. The reading's
-  time and values are the ones in the bytes that the checksum covers.
+- A file's contents count as a reading exactly when they're the five lines above and the checksum
+  matches. The reading's time and values are the ones in the bytes that the checksum covers.
 - A good file that's cut off at any byte is refused.
-- Only what's parsed from a file in the `--readings` folder is offered as a reading. It's accepted
-  exactly when it's new enough, as above, by the clock as it was just after the file was read.
+- Readings only come from files in the `--readings` folder. One that has been read is accepted
+  exactly when it's newer than any that's used or waiting, and is dated within `--stale-after` of
+  the clock, ahead or behind.
 - Parsing a file, judging its reading and working out a step never crash the program.
 
 **The timeout**
-- Only an accepted reading moves the timeout. Each command is saved with the time at which its
-  reading was accepted, and a restart counts the timeout from that. If that time is still ahead, the
-  timeout is over.
-- Each wait for readings is followed by one step, at the clock's time, or by another try at a failed
-  write, unless the program is stopping. What the step decides is sent before the next wait. After
-  the timeout, each step gets a whole cap closer to the safe rate, or reaches it.
+- Only an accepted reading renews the timeout. A restart counts it from the command's `received_at`,
+  which is when the last reading used was accepted. If that's ahead of the clock, the timeout is
+  over.
+- After the timeout, each step gets a whole cap closer to the safe rate, or reaches it.
+- Over and over, the program waits for readings, takes one step, and writes any new command. A
+  failed write is tried again in place of the next step. The wait comes first, so **a run that's
+  shorter than `--step-every` takes no step,** even if the readings are stale.
 
 **The dose**
-- Every option reaches the loop as it was parsed, and the rate that a reading calls for is exactly
-  the formula above, with a half rounded up.
+- The rate that a reading calls for is exactly the formula above, with the options that were given,
+  and with a half rounded up.
 - At the same flow and trim, more oxygen never calls for a lower rate, nor a higher residual for a
   higher one. The limits and the cap never reverse that.
 - No reading calls for a rate that feeds more than `--max-dose` at that reading's flow, or speeds
-  the pump up to one, apart from the rounding to a tenth of a stroke.
-- A step reports a cut exactly when it uses a reading whose dose was above `--max-dose`, and gives
-  the dose before the cut. Putting that in the log is only tested.
+  the pump up to one, apart from the rounding to a tenth of a stroke. A pump that's already feeding
+  more comes down by only one capped step for each reading.
+- A step is marked for the "dose is limited" warning exactly when its reading's dose was above
+  `--max-dose`, with the dose before the cut. Writing the warning to the log is only tested.
 
 **The trim**
 - Every command's trim is within the limit, and all of the above holds whatever the trim is.
@@ -170,8 +174,9 @@ command.
 
 The proofs stop at Stet's library and the operating system. They take it on trust that the clocks
 are right, that a save is atomic and durable, and that the library reads options, numbers, dates and
-checksums correctly. They put the loop's work in order, but don't say how long any of it takes. They
-say what's written, and not what the pump does with it.
+checksums correctly. They say in what order things happen, but not how long they take, or that
+every file gets read. They cover what this program writes, and not what anyone else puts in the
+command file, or what the pump does with it.
 
 ## What's only tested
 - That files are noticed and read, and that an accepted reading is kept until its step.
