@@ -66,3 +66,52 @@ README.md or NOTES.md allows each of these, but they could hurt. All were seen.
   reader that held the lease let go.
 - **After failed writes, a stale reading's command is still sent.** The rate went from 30 to 40, and
   then back.
+
+## 2027-01-07, again, at 0306e7b
+**No new bug was found.** The code hasn't changed since the review above, so its three bugs stand.
+
+Tried on the built program, with the same options, and with shorter steps and timeouts or a larger
+cap where that made no difference:
+- Failing and slow disks, made with strace: errors in writing, syncing, renaming, reading, listing,
+  locking and starting the watch, and delays in syncing, listing and writing the log.
+- 393 rounds of three copies that started together and were killed or signaled while two analyzers
+  wrote. Of the 1,225 changes that a reader saw, none was half-written, broke the cap or the limits,
+  went back to an older reading, or moved the trim without a new one.
+- A command file that's locked, leased or a link, and a log that's shared with a supervisor, has a
+  size limit, or is unread while the folders are swapped for links, files and pipes. Also `nohup`,
+  and a pause that's longer than the timeout.
+- Readings that are written a byte at a time, through a memory map or as an unnamed file, or swapped
+  in. Leap seconds, offsets, odd folder names and huge timeouts.
+- 1,500 replacements of the drop folder and 60,000 subfolders, with no growth in memory or open
+  files. A folder of 3,153,600 files took 400 MB at the start, and delayed the first step by 7 s.
+
+Power cuts weren't tried, and the clock wasn't really set: a command with future times stood in for
+that.
+
+### For the owner to decide
+These are besides the ones above, worst first. README.md or NOTES.md allows each, and all were seen.
+- **After the clock is put back, README's alarm stays silent.** With both of the command's times a
+  year ahead, every true reading was skipped and the pump went to its safe rate, as NOTES.md says.
+  But `received_at` stayed a year ahead, so it's never "older than the stale timeout". Should the
+  alarm also go off when it's in the future?
+- **A flow meter that doesn't quite read 0 winds the trim up.** With `--trim-limit 2` and the default
+  `--idle-flow`, twelve hours of readings at 0.01 m³/h and a residual of 10 took the trim to 2. The
+  next, 20 ppb at the setpoint and a flow of 60, called for 220 strokes in place of 20. README's
+  starting point for the trim leaves out `--idle-flow`, which is there to prevent this. (The
+  readings were backdated, with `--stale-after 48h`.)
+- **A drop folder that takes over a minute to list is never read, and slows every step.** With the
+  large folder's listing slowed by strace, none of the good readings dropped in 215 seconds was
+  used. Steps toward the safe rate came 65 seconds apart, in place of 5. Nothing removes old
+  readings, so a folder on a slow disk can grow into this.
+- **An analyzer whose clock is fast shuts out the others for good.** With one 30 seconds ahead, and
+  reporting more often than that, its 20 ppb set the rate, and the other's 90 ppb never did.
+- **A lease on command.json, or a log whose disk hangs, holds the pump at its rate.** A write lease
+  that wasn't given up, as by a file server whose client has gone, kept the rate at 100 for 45
+  seconds after the log said "moving to the safe rate". No error was logged, and SIGTERM then took 5
+  seconds and didn't exit with 0. A write to the log that hung for 10 seconds held the steps as long.
+- **A reading that was refused as too far ahead can come back without a restart.** Once the clock
+  had caught up, a `chmod` of its file got it used, and the rate went from 30 to 110.
+- **One failed read loses a good reading.** After a single I/O error, it wasn't tried again.
+- **Two kinds of unused reading are never logged as skipped.** One is a half-written file that's
+  delivered by a hard link. The other is a reading that's accepted while writes fail, and goes stale
+  before they work again. The log's last word on it is "reading accepted".
