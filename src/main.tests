@@ -1042,6 +1042,58 @@ test "a trim that holds the dose at its ceiling may fall, but doesn't rise" with
   })
 }
 
+const quick_to_learn = unlimited + " --trim-limit 2 --trim-gain 1"
+
+// Drops the same reading twice, dated three minutes apart, at a flow of 15 and a residual of 34.
+// If the second one teaches, the trim falls by 0.2.
+fn report_pair(oxygen: Measure) -> (Rate, Billionths) {
+  began = Clock.now()
+  for taken_at in [began - 3m, began] {
+    drop("{taken_at.micros()}", samples.file(taken_at, oxygen, 34, 15))
+    wait(5s)
+  }
+
+  rate_and_trim()
+}
+
+test "an air leak leaves the trim as it was" with scenarios {
+  (trim_mg_l, afterward) =
+    each((Billionths(0), Rate(20)), (Billionths(0.5), Rate(70)), (Billionths(-0.5), Rate(5)))
+  at_plant(() => {
+    leave_command(Command { strokes_per_minute: 30, trim_mg_l })
+    _ = start(quick_to_learn + " --max-dose 1.5")
+    expect report_pair(1000) == (37.5, trim_mg_l)
+    expect rate_for(20, 30) == afterward
+  })
+}
+
+test "a reading teaches unless it's cut both with the trim and without it" with scenarios {
+  (ceiling, trim_mg_l, oxygen, expected) = each(
+    (" --max-dose 1.5", Billionths(2), Measure(20), (Rate(37.5), Billionths(1.8))),
+    (" --max-dose 1.5", Billionths(2), Measure(190), (Rate(37.5), Billionths(1.8))),
+    (" --max-dose 1.5", Billionths(2), Measure(190.001), (Rate(37.5), Billionths(2))),
+    (" --max-dose 1.5", Billionths(-0.5), Measure(200), (Rate(27.5), Billionths(-0.7))),
+    (" --max-dose 1.5", Billionths(-0.5), Measure(240), (Rate(37.5), Billionths(-0.7))),
+    ("", Billionths(0), Measure(1000), (Rate(120), Billionths(-0.2))),
+  )
+  at_plant(() => {
+    leave_command(Command { strokes_per_minute: 30, trim_mg_l })
+    _ = start(quick_to_learn + ceiling)
+    expect report_pair(oxygen) == expected
+  })
+}
+
+test "the next reading's hours count from one that an air leak spoiled" with scenarios {
+  at_plant(() => {
+    began = Clock.now()
+    _ = start(trimmed + " --max-dose 0.8")
+    expect report(28, began - 90m) == (40, 0)
+    drop("leak", samples.file(began - 60m, 1000, 34, 60))
+    expect rate_after(5s) == 80
+    expect report(28, began - 30m) == (40, 0.01)
+  })
+}
+
 // The residual is this many tenths of a ppm below its setpoint.
 type Gap = Int where -20 <= it <= 20
 
