@@ -228,6 +228,15 @@ pub fn Controller.step(edit self, now: MonotonicTime) -> Step? {
       }
   }
 
+  // A reading that's over the ceiling both with the trim and without it may well be false, and the
+  // trim isn't to blame for it. So however long such readings last, they leave no mark on the trim.
+  claim if old @waiting is some(next)
+      and @settings.dosing.max_dose is some(most)
+      and @settings.dosing.formula(next.sample, was.trim_mg_l) > 1_000_000 * most.units
+      and @settings.dosing.formula(next.sample, 0) > 1_000_000 * most.units {
+    @command.trim_mg_l == was.trim_mg_l
+  }
+
   claim @waiting is none and @stale_at == old @stale_at
   claim (result is none) == (@command == was)
   claim never panics

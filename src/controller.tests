@@ -132,3 +132,25 @@ test "with blowdown, the trim brings the residual to its setpoint" {
   expect (settled_residual(0) - 23.08).abs() < 0.01
   expect (settled_residual(2) - 30).abs() < 0.01
 }
+
+// In tenths of a mg/L, this is enough to be over the ceiling at any residual below, and any trim.
+type LeakSize = Int where 56 <= it <= 10_000
+type Residual = Int where 10 <= it <= 50
+type TrimTenths = Int where -20 <= it <= 20
+
+test "no leak moves the trim" (leak: List<(LeakSize, Residual)>, tenths: TrimTenths) {
+  settings = Settings {
+    ..plant,
+    dosing: Dosing { ..plant.dosing, gain: 0.1, max_dose: 1.5 },
+    trimming: Trimming { ..plant.trimming, limit: 2 },
+  }
+
+  saved = Command { strokes_per_minute: 30, trim_mg_l: Billionths(0.1) * tenths }
+  var controller = Controller.resume(settings, saved, at(0s))
+  for i, (size, residual) in leak {
+    now = at(i * 1m)
+    controller.offer(samples.sample(now.wall, Measure(10 * size), Measure(residual), 15), now)
+    expect controller.rate_after_step(i * 1m) == 37.5
+    expect controller.command.trim_mg_l == saved.trim_mg_l
+  }
+}

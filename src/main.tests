@@ -1146,7 +1146,10 @@ test "it matches a plain model" (events: Events, room: TrimRoom, ceiling: Ceilin
             if per_liter < uncut { warned.push("{Billionths.units(uncut)}") }
             is_at_ceiling = per_liter == ceiling.billionths
             wanted = (per_liter * flow + 30_000_000) / 60_000_000
-            if not is_idle and latest is some(previous) and taken - previous <= 200 {
+            is_suspect = per_liter < uncut and per_liter < (Int(ppb) + 5 * gap) * 10_000_000
+            if not (is_idle or is_suspect)
+                and latest is some(previous)
+                and taken - previous <= 200 {
               change = gap.sign() * ((gap.abs() * 300_000_000 * (taken - previous) + 1800) / 3600)
             }
 
