@@ -1,9 +1,7 @@
 # Notes
 
 ## Open questions
-- Should the trim rise while the dose is at `--max-dose`? The ticket for the ceiling doesn't say.
-  The pump can't be given more then, so rule 8 is taken to forbid it, even for a dose of exactly
-  `--max-dose`, as it does at exactly the pump's maximum. The trim may still fall, as it may there.
+None.
 
 ## Rules that must always hold
 1. The pump is never told to run below its minimum or above its maximum.
@@ -16,12 +14,14 @@
    for more.
 7. The pump controller never sees a half-written command.
 8. The trim stays within its limit, and never winds up: no reading raises it when the pump can't
-   give more, or lowers it when the pump can't give less. It can't give more at the dose's ceiling.
+   give more, or lowers it when the pump can't give less. It can't give more at or above
+   `--max-dose`.
 9. Only a reading that's used teaches the trim, and only once, whatever the crashes, restarts or
    failed writes.
 10. The pump's limits, the cap and the move to the safe rate hold whatever the trim.
 11. No reading calls for a dose above `--max-dose`.
 12. Without `--max-dose` there's no ceiling, and every command is as it was before that option.
+13. A reading that's over the ceiling both with the trim and without it never changes the trim.
 
 ## Other rules
 - With no command file, the first command is the safe rate. A damaged one stops the program from

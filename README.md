@@ -104,6 +104,7 @@ That's rounded to nine decimals, a half away from zero, and the trim stops at it
 still sets the rate, but teaches nothing, if it:
 - is the first ever used, or is dated more than `--stale-after` after the last one used;
 - has a flow at or below `--idle-flow`;
+- has a dose that's cut to `--max-dose`, and would be cut with a trim of 0 too;
 - would raise the trim, when the new rate is below what it called for, or is the pump's maximum;
 - would raise the trim, when its dose is at or above `--max-dose`;
 - would lower the trim, when the new rate is above what it called for, or is the pump's minimum.
@@ -111,6 +112,10 @@ still sets the rate, but teaches nothing, if it:
 The next reading's hours count from it all the same. One that's skipped, or replaced before its
 step, counts for nothing. While readings are stale the trim is kept, and isn't added to the safe
 rate.
+
+So an air leak that's over the ceiling leaves the trim as it was, while a trim that itself takes the
+dose over the ceiling can still fall. **Other false readings still teach:** those whose dose is
+within the ceiling, with the trim or without it, and all of them if there's no `--max-dose`.
 
 Each "rate computed" line in the log has the `trim` after its step. A reading that takes the trim to
 either limit also warns "trim is at its limit".
@@ -171,6 +176,7 @@ command.
 - It only rises when the residual is low, the dose is under any ceiling, and the new rate is under
   the pump's maximum and isn't held down by the cap. It only falls when the residual is high, and
   the new rate is over the minimum and isn't held up by the cap.
+- A reading that's over the ceiling both with the trim and without it never changes the trim.
 
 The proofs stop at Stet's library and the operating system. They take it on trust that the clocks
 are right, that a save is atomic and durable, and that the library reads options, numbers, dates and

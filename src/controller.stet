@@ -159,6 +159,9 @@ pub spec fn Settings.teaches(self, was: Command, sample: Reading, next: Command)
   if was.latest_reading is some(previous)
       and sample.taken_at - previous <= @stale_after
       and sample.flow_m3h > @trimming.idle_flow
+      and not @dosing.is_over_ceiling(
+        min(@dosing.formula(sample, was.trim_mg_l), @dosing.formula(sample, 0))
+      )
       and (if gap > 0 {
         wanted <= rate < @limits.max_rate
           and @dosing.has_room_above(@dosing.formula(sample, was.trim_mg_l))
@@ -271,6 +274,9 @@ fn Settings.trim_after(self, before: Command, sample: Reading, wanted: Rate, rat
   previous = before.latest_reading else return kept
   elapsed = sample.taken_at - previous
   if elapsed > @stale_after or sample.flow_m3h <= @trimming.idle_flow { return kept }
+
+  // Such a reading may be false, as in an air leak, and the gap would then come from the overdose.
+  if @dosing.is_cut_even_untrimmed(sample, kept) { return kept }
 
   // A gap that the pump is held back from closing would wind the trim up.
   adjusted = @trimming.adjusted(kept, @dosing.gap(sample), elapsed)

@@ -60,6 +60,11 @@ pub fn Dosing.is_at_ceiling(self, sample: Reading, trim: Trim) -> Bool {
   @ceiling() is some(ceiling) and @uncut_dose(sample, trim) >= ceiling
 }
 
+// Whether this reading's dose is cut, and would be cut with no trim too.
+pub fn Dosing.is_cut_even_untrimmed(self, sample: Reading, trim: Trim) -> Bool {
+  @dose_over_ceiling(sample, trim) is not none and @dose_over_ceiling(sample, 0) is not none
+}
+
 // README's dose before the ceiling, in billionths of a mg/L.
 pub spec fn Dosing.formula(self, sample: Reading, trim: Billionths) -> Int {
   gap = @setpoint_ppm.units - sample.residual_ppm.units
@@ -68,6 +73,10 @@ pub spec fn Dosing.formula(self, sample: Reading, trim: Billionths) -> Int {
 
 pub spec fn Dosing.has_room_above(self, billionths: Int) -> Bool {
   if @max_dose is some(most) { billionths < 1_000_000 * most.units } else { true }
+}
+
+pub spec fn Dosing.is_over_ceiling(self, billionths: Int) -> Bool {
+  @max_dose is some(most) and billionths > 1_000_000 * most.units
 }
 
 // Whether `rate` is what README's formula gives, to the nearest tenth, with a half rounded up.
