@@ -539,6 +539,16 @@ test "steps and new readings don't wait for a long listing to be read" with scen
   })
 }
 
+test "a reading that lands while old ones are looked through makes the next step" with scenarios {
+  at_plant(() => {
+    for i in 0..300 { drop("old{i}", calling_for(100, 24h)) }
+    process = start_command(plant + " --step-every 100ms")
+    wait(150ms)
+    drop("new", calling_for(40))
+    expect rate_after(100ms) == 40 and times_logged(process, "old readings skipped") == 0
+  })
+}
+
 type JunkCount = Int where 0 <= it <= 30
 type Trouble = junk(JunkCount) | hang_folder | hang_file(JunkCount) | recover | restart
 type Troubles = List<Trouble> where it.size <= 10
