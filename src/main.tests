@@ -549,6 +549,35 @@ test "a reading that lands while old ones are looked through makes the next step
   })
 }
 
+// Waits for the rate to change, and returns by how much.
+fn next_change() -> Tenths {
+  before = rate()
+  while rate() == before { wait(2ms) }
+  rate() - before
+}
+
+type OldCount = Int where 0 <= it <= 200
+type StepCount = Int where 1 <= it <= 3
+type Millis = Int where 0 <= it <= 70
+
+// The pump is on its way down to the safe rate, so every step shows, and one that has the reading
+// goes up instead.
+test "whenever a reading lands, the next step uses it" (
+  old_files: OldCount,
+  steps: StepCount,
+  delay: Millis,
+) with scenarios {
+  at_plant(() => {
+    leave_pump_at(100)
+    for i in 0..old_files { drop("old{i}", calling_for(100, 24h)) }
+    _ = start_command(plant + " --step-every 100ms")
+    for _ in 0..steps { expect next_change() == -10 }
+    wait(delay * 1ms)
+    drop("new", calling_for(120))
+    expect next_change() == 10
+  })
+}
+
 type JunkCount = Int where 0 <= it <= 30
 type Trouble = junk(JunkCount) | hang_folder | hang_file(JunkCount) | recover | restart
 type Troubles = List<Trouble> where it.size <= 10
