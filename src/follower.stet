@@ -102,6 +102,9 @@ pub fn run(
       and after Controller.step returned _ { Intake.collect called }
   }
 
+  // A listing can take any length of time, so it's no job for the task that takes the steps.
+  claim never uses Fs.list
+
   // The controller is only offered what a file in the drop folder says.
   claim before DropFolder.read(folder, _) { folder.path == readings }
   claim before Controller.offer(_, sample, _) {
