@@ -9,7 +9,7 @@ None.
 3. A reading file that's half-written or fails its checksum never changes the rate.
 4. A reading that's no newer than the latest one used never changes the rate, even after a restart.
 5. When no valid reading arrives within the stale timeout, the rate moves to the safe rate, a capped
-   step at a time. Bad files and restarts don't put that off.
+   step at a time. Bad files, restarts and slow listings don't put that off.
 6. With the same trim, more oxygen never calls for less sulfite, and a higher residual never calls
    for more.
 7. The pump controller never sees a half-written command.
@@ -58,10 +58,11 @@ None.
 - Old readings that are found when the whole folder is looked through get one line in the log
   between them. The look goes from the last name to the first. It also follows a flood of more files
   than Linux will report, and a reading that lands in that flood waits for its turn in the look.
-- A file that can't be read within 2 seconds is skipped, and a drop folder that doesn't answer in
-  that time counts as missing. Listing it may take a minute. A step can be late by those times.
-  A disk that hangs just as the program starts, or while the watch itself is using it, can still
-  stall the program.
+- A file that can't be read within 2 seconds is skipped, and a step can be late by that time. A drop
+  folder that doesn't answer in 2 seconds counts as missing, unless it's being listed. A disk that
+  hangs just as the program or the watch starts can still stall the program.
+- A listing has no time limit. Readings that land meanwhile are used, though "watching for readings"
+  is only logged once the first listing has ended.
 - A half-written file is logged when it's closed, renamed in or found in such a look, and not at
   each write. A reading that's noticed twice running, with the same name and contents, is logged once,
   unless it came too early the first time and is accepted the second.

@@ -47,7 +47,7 @@ CRC-32 (zlib's) of every byte before that line.
 Hidden files and subfolders are ignored. The folder has to be on a local disk, since Linux doesn't
 report what other machines write to a network share. The program never removes a reading, and it
 reads them all when it starts, which takes about 45 seconds for half a million. Steps and new
-readings don't wait for that.
+readings don't wait for that, or for the folder to be listed, however long that takes.
 
 The command is command.json in the `--pump` folder, which has to exist. The two times are how the
 program remembers the date of the last reading that it used, and when that arrived. They're absent
@@ -185,10 +185,11 @@ every file gets read. They cover what this program writes, and not what anyone e
 command file, or what the pump does with it.
 
 ## What's only tested
-- That files are noticed and read, and that an accepted reading is kept until its step.
+- That files are noticed and read, in time for the next step even while old ones are looked through,
+  and that an accepted reading is kept until its step.
 - That a wait lasts about `--step-every`, even amid bad files, with a file or a drop folder that
-  doesn't answer, or with a log that nobody reads, and that the program runs until it's signaled. So
-  reaching the safe rate *on time* is only tested.
+  doesn't answer, with a slow listing, or with a log that nobody reads, and that the program runs
+  until it's signaled. So reaching the safe rate *on time* is only tested.
 - The options' names and defaults, the command file's name, that a trim of 0 is left out of it, and
   what's logged.
 - That the command file stays whole, and its trim true to its reading, through crashes, power cuts
@@ -199,4 +200,6 @@ command file, or what the pump does with it.
 
 The options' ranges, and the saved rate's, are checked when the program starts.
 
-The scripts in test/ run the built program with real files and signals, and need python3 and flock.
+The scripts in test/ run the built program with real files and signals, and need python3, flock
+and strace. Those in slow/ take minutes. Run each by hand in an empty folder, with `PROGRAM` set to
+the built program's path.

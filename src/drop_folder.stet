@@ -1,46 +1,29 @@
 // Notices the files that land in the drop folder. If the folder goes missing or is replaced, the
-// watch starts again when it can, and the pump's steps go on meanwhile.
+// watch starts again when it can. It has tasks of its own, so the pump's steps go on meanwhile.
 import cores
-import file_watch { TreeWatch }
 import io
 import logging
 import system
 import tasks
+import unix { Watch, Watcher }
+import ./unread { Notice, Unread }
 
 // A reading is about a hundred bytes, so there's no point in loading a stray video.
 const max_file_bytes = 4096
 
-// The pump's next step waits for any call on the folder, so each has a limit. A file that's leased
-// to its writer, or a disk that has hung, would otherwise hold the pump at its rate.
+// The pump's next step waits for a file that's being read. One that's leased to its writer, or a
+// disk that has hung, would otherwise hold the pump at its rate.
 const max_answer_time = 2s
-const max_listing_time = 1m
 
-pub unique type DropFolder {
-  pub readonly path: Path,
-  watching: Watching? = none,
-  has_reported_loss: Bool = false,
-}
+const check_is_due = tasks.Notify.new()
 
-unique type Watching {
-  changes: TreeWatch,
-  folder: io.Stat,
-  // These are the files that haven't been read yet. Analyzers tend to name files by their time, so
-  // a listing is read from its end, which finds the newest soonest.
-  noticed: Deque<Arrival> = Deque(),
-  listed: List<Text>,
-}
+pub data DropFolder { path: Path }
 
-pub type Notice =
-  | listed   // It was already there when the whole folder was looked through.
-  | landed   // Its writer has closed it, or renamed it into place.
-  | changed  // It may still be open. But a link, or a file that's kept open, gets no other notice.
-
-pub data Arrival { name: Text, notice: Notice }
-
-pub fn DropFolder.new(path: Path) -> DropFolder { DropFolder { path } }
+// The path now leads to another folder.
+data Replaced {}
 
 // Hidden names are for files that are still being copied in.
-fn is_ignored(name: [u8], is_folder: Bool) -> Bool { is_folder or name.starts_with(".") }
+fn is_hidden(name: Str) -> Bool { name.starts_with(".") }
 
 // Makes calls on files, and fails with :busy if they take longer than `limit`.
 fn ask_disk<R: Owned>(
@@ -53,91 +36,104 @@ fn ask_disk<R: Owned>(
   }
 }
 
-// Makes sure that the folder is being watched. If it wasn't, all its files count as arrivals.
-pub fn DropFolder.check_watch(edit self) {
-  @watch_current_folder() catch e { @lose_watch(e) }
+// Has `keep_watching` make sure that the folder is being watched, and doesn't wait for that.
+pub fn check_watch() { check_is_due.wake_all() }
+
+fn wait_for_check() -> Bool { check_is_due.wait() is :woke }
+
+// Adds each file that lands to Unread, from the first `check_watch` until its task is canceled.
+pub fn keep_watching(path: Path) {
+  var has_reported_loss = false, is_replaced = false
+  while is_replaced or wait_for_check() {
+    is_replaced = false
+    watch(path, edit has_reported_loss) catch e {
+      Unread.clear()
+      if tasks.is_canceled() { return }
+      match e {
+        Replaced(_) => is_replaced = true
+        io.Error(cause) => if not replace(edit has_reported_loss, true) {
+          logging.error("can't watch for readings", [("reason", "{cause}")])
+        }
+      }
+    }
+  }
+}
+
+// Watches the folder that's at `path` now, and fails once that watch is of no more use. This isn't
+// a TreeWatch, since that reports nothing while it makes listings of its own.
+fn watch(path: Path, edit has_reported_loss: Bool) {
+  folder = identify(path)
+
+  // The watch starts before the listing, so that no file can land unseen between the two.
+  watcher = match Watch.open() {
+    :ok(opened) => opened
+    :failed(reason) => fail io.error(path, reason)
+  }
+
+  if Watch.add(watcher, path) is :failed(reason) { fail io.error(path, reason) }
+
+  _ = tasks.all(
+    () => {
+      list(path)
+      has_reported_loss = false
+      logging.info("watching for readings", [("folder", "{path.display()}")])
+      while unread.changed.wait_until(forever, () => Unread.is_listing_due()) { list(path) }
+    },
+    () => keep_taking_notices(watcher, path),
+    () => keep_checking(path, folder),
+  )
+}
+
+fn identify(path: Path) -> io.Stat {
+  found = ask_disk(path, max_answer_time, () => io.Folder.open_to_read(path).stat())
+  found else fail io.error(path, :missing)
+}
+
+fn list(path: Path) {
+  Unread.begin_listing()
+  names = ask_disk(path, forever, () => io.list_names(path))
+  Unread.end_listing(names.filter(name => not is_hidden(name)))
 }
 
 // Linux doesn't report that the path leads somewhere new, as after a mount, so this compares.
-fn DropFolder.watch_current_folder(edit self) {
-  path = @path
-  found = ask_disk(path, max_answer_time, () => io.Folder.open_to_read(path).stat())
-  folder = found else fail io.error(path, :missing)
-  if edit @watching is some(watching) and watching.folder.is_same_file(folder) {
-    // What has just landed doesn't wait for the end of a long listing.
-    if watching.noticed.is_empty() and not watching.listed.is_empty() {
-      watching.take_notices(path, 10ms)
+fn keep_checking(path: Path, folder: io.Stat) {
+  while wait_for_check() {
+    found = identify(path) catch e {
+      // A disk that's busy with a listing may answer nothing else, and would never get to its end.
+      if e.reason is :busy and Unread.is_listing() { continue }
+      fail e
     }
 
-    return
+    if not found.is_same_file(folder) { fail Replaced {} }
   }
-
-  // The watch starts before the listing, so that no file can land unseen between the two.
-  changes =
-    ask_disk(path, max_listing_time, () => file_watch.watch_tree_filtered(path, [], is_ignored))
-  @watching = Watching { changes, folder, listed: list(path) }
-  @has_reported_loss = false
-  logging.info("watching for readings", [("folder", "{path.display()}")])
 }
 
-pub fn DropFolder.has_unread(self) -> Bool {
-  @watching is some(watching) and not (watching.noticed.is_empty() and watching.listed.is_empty())
-}
-
-// Returns the next file to read, and waits up to `time` for one. It may return early with none.
-pub fn DropFolder.next(edit self, time: Duration) -> Arrival? {
-  is_caught_up = not @has_unread()
-  edit watching = @watching else {
-    _ = tasks.sleep(time)
-    return none
-  }
-
-  if is_caught_up {
-    watching.take_notices(@path, time) catch e {
-      @lose_watch(e)
-      return none
+// Changes are left with Linux until the last ones are dealt with, so a flood can't fill the memory.
+fn keep_taking_notices(watcher: Watcher, path: Path) {
+  while unread.changed.wait_until(forever, () => not Unread.has_noticed()) {
+    changes = match Watch.read(watcher) {
+      :ok(found) => found
+      :failed(reason) => fail io.error(path, reason)
+      else => return
     }
-  }
 
-  watching.noticed.pop_front() else Arrival { name: try watching.listed.pop(), notice: :listed }
-}
-
-fn Watching.take_notices(edit self, path: Path, time: Duration) {
-  changes = tasks.limit_waits(time, () => @changes.next_skipping(is_ignored)) else return
-  var notices = Map<Text, Notice>()
-  for change in changes {
-    name = system.decode_file_name(change.name)
-    match change.kind {
-      :closed_after_write | :moved_here => notices[name] = :landed
-      :created | :written => notices[name] = :changed
-      // Some uploaders only let others read a file once they've closed it.
-      :metadata_changed => if not change.is_folder and not notices.has(name) {
-        notices[name] = :changed
+    var notices = Map<Text, Notice>()
+    for change in changes {
+      name = system.decode_file_name(change.name)
+      match change.kind {
+        :events_lost => Unread.ask_for_listing()
+        :watch_ended => fail io.error(path, :missing)
+        _ if change.is_folder or is_hidden(name) => {}
+        :closed_after_write | :moved_here => notices[name] = :landed
+        :created | :written => notices[name] = :changed
+        // Some uploaders only let others read a file once they've closed it.
+        :metadata_changed => if not notices.has(name) { notices[name] = :changed }
+        :moved_away | :removed | :unreadable => {}
       }
-      :events_lost => {
-        @listed = list(path)
-        return
-      }
-      :watch_ended => fail io.error(path, :missing)
-      :moved_away | :removed | :unreadable => {}
     }
+
+    Unread.add_noticed(notices)
   }
-
-  for name, notice in notices { @noticed.push_back(Arrival { name, notice }) }
-}
-
-fn list(path: Path) -> List<Text> {
-  names = ask_disk(path, max_listing_time, () => io.list_names(path))
-  names.filter(name => not is_ignored(name, false))
-}
-
-fn DropFolder.lose_watch(edit self, cause: io.Error) {
-  @watching = none
-  if not @has_reported_loss and not tasks.is_canceled() {
-    logging.error("can't watch for readings", [("reason", "{cause}")])
-  }
-
-  @has_reported_loss = true
 }
 
 // Others write to this folder, so a link isn't followed and a pipe isn't opened.

@@ -3,8 +3,9 @@ import io
 import logging
 import tasks
 import ./controller { Controller, Now, Received, Refusal }
-import ./drop_folder { Arrival, DropFolder }
+import ./drop_folder { DropFolder }
 import ./reading { Defect }
+import ./unread { Arrival, Unread }
 
 pub unique type Intake {
   folder: DropFolder,
@@ -15,7 +16,7 @@ pub unique type Intake {
   old_files: Int = 0,
 }
 
-pub fn Intake.new(folder: Path) -> Intake { Intake { folder: DropFolder.new(folder) } }
+pub fn Intake.new(folder: Path) -> Intake { Intake { folder: DropFolder { path: folder } } }
 
 pub fn now() -> Now {
   claim last Clock.now returned wall and result.wall == wall
@@ -43,7 +44,7 @@ pub fn Intake.collect(edit self, edit state: Controller, duration: Duration) {
   claim state.command == old state.command and state.settings == old state.settings
   claim is_fed_by_offers(old state, state)
 
-  @folder.check_watch()
+  drop_folder.check_watch()
 
   deadline = Clock.monotonic() + duration
   while not tasks.is_canceled() {
@@ -51,9 +52,13 @@ pub fn Intake.collect(edit self, edit state: Controller, duration: Duration) {
 
     time_left = deadline - Clock.monotonic()
     if time_left <= 0s { return }
-    if @folder.next(time_left) is some(arrival) { @take_in(edit state, arrival) }
+    _ = unread.changed.wait_until(time_left, () => Unread.first() is not none)
+    if Unread.first() is some(arrival) {
+      @take_in(edit state, arrival)
+      Unread.remove(arrival)
+    }
 
-    if @old_files > 0 and not @folder.has_unread() {
+    if @old_files > 0 and Unread.first() is none {
       logging.info("old readings skipped", [("count", "{@old_files}")])
       @old_files = 0
     }

@@ -9,6 +9,7 @@ import tasks
 import ./command_file
 import ./controller { Controller, OutOfReach, Settings }
 import ./dose { Dosing, Gain, MaxDose, Rate, Ratio, StrokeMass }
+import ./drop_folder
 import ./follower
 import ./intake
 import ./json_log { Backlog, JsonLog }
@@ -16,6 +17,7 @@ import ./pump { Limits }
 import ./pump_lock { PumpLock, TakenOver }
 import ./reading { Measure }
 import ./trim { TrimGain, TrimLimit, Trimming }
+import ./unread { Unread, UnreadFiles }
 
 // Nothing reaches the command file but the loop's commands, so the loop's claims cover them all.
 claim never uses files except [files.read, io.lock, command_file.save]
@@ -154,12 +156,14 @@ fn serve(options: Options) -> u8 {
     Controller.new(options.settings(), intake.now())
   }
 
-  with Log, Backlog = JsonLog.open() {
+  with Log, Backlog = JsonLog.open(), Unread = UnreadFiles.new() {
     logging.info("started", [("rate", "{state.command.strokes_per_minute}")])
     _ = sockets.until_signal([:int, :term, :hup], 5s, () => {
       tasks.cancel_when(
         () => follower.run(edit state, readings, pump_folder, options.step_every, edit lock),
-        json_log.keep_flushing,
+        () => {
+          _ = tasks.all(() => drop_folder.keep_watching(readings), json_log.keep_flushing)
+        },
       )
     }) catch TakenOver(_) {
       logging.error("another copy has taken over this pump, or its command was replaced")

@@ -37,7 +37,8 @@ class Plant:
 
     def __enter__(self):
         with open(self.home / "log", "w") as log:
-            arguments = [*STRACE, os.environ["PROGRAM"], *OPTIONS, "--max-step", str(self.max_step)]
+            slowed = [*STRACE, "-P", self.drop.resolve(), os.environ["PROGRAM"]]
+            arguments = [*slowed, *OPTIONS, "--max-step", str(self.max_step)]
             self.group = subprocess.Popen(arguments, cwd=self.home, stderr=log, process_group=0)
         self.began = time.monotonic()
         return self
