@@ -380,6 +380,20 @@ test "a file may have 4,096 bytes, and no more" with scenarios {
   })
 }
 
+test "a file that's too large warns once, and a reading may then take its name" with scenarios {
+  at_plant(() => {
+    process = start(plant + " --step-every 100ms")
+    for size in 5000..=5100 {
+      drop("file", "x".repeat(size))
+      wait(30ms)
+    }
+
+    expect times_logged(process, "reading skipped") == 1 and times_logged(process, "too large") == 1
+    drop("file", calling_for(40))
+    expect rate_after(200ms) == 40
+  })
+}
+
 test "hidden files and subfolders are ignored" with scenarios {
   at_plant(() => {
     drop("archive/before", calling_for(100))
