@@ -394,6 +394,66 @@ test "a file that's too large warns once, and a reading may then take its name" 
   })
 }
 
+fn rename(from: Path, to: Path) {
+  main_host().run_function(() => io.rename(from, to, durable: false) catch e { panic("{e}") })
+}
+
+type LogSize = Int where 1 <= it <= 6000
+
+// The ways that another program might keep the log in the drop folder.
+type Keeping = one_file | unreadable_file | last_line | file_per_line | rotated(at: LogSize)
+
+// So many that a warning for each would be enough to fill the next.
+const old_logs = 50
+
+fn keep_line(keeping: Keeping, number: Int, line: Str, edit current: Text) {
+  if keeping is :last_line | :file_per_line { current.clear() }
+  if keeping is :rotated(size) and current.size >= size {
+    for i in reverse 0..old_logs { rename("drop/log{i}", "drop/log{i + 1}") }
+    current.clear()
+  }
+
+  current += "{line}\n"
+  drop(if keeping is :file_per_line { "log{number}" } else { "log0" }, current)
+}
+
+type Delivery = good | junk | huge
+type Deliveries = List<Delivery> where it.size <= 5
+
+test "however the log is kept in the drop folder, it comes to rest" (
+  keeping: Keeping,
+  deliveries: Deliveries,
+) with scenarios {
+  at_plant(() => {
+    drop("log0", "")
+    if keeping is :unreadable_file { chmod("drop/log0", 0o200) }
+    if keeping is :rotated(_) {
+      for i in 1..old_logs { drop("log{i}", "x".repeat(5000)) }
+    }
+
+    process = start(plant + " --step-every 100ms")
+    for index, delivery in deliveries {
+      drop("{index}", match delivery {
+        :good => calling_for(40)
+        :junk => "junk"
+        :huge => "x".repeat(5000)
+      })
+    }
+
+    var kept = 0, current: Text = ""
+    loop {
+      wait(200ms)
+      lines = process.stderr().lines().map(line => Text(line))
+      if lines.size == kept { break }
+      expect lines.size < 500
+      for number in kept..lines.size { keep_line(keeping, number, lines[number], edit current) }
+      kept = lines.size
+    }
+
+    expect process.exit_code() is none
+  })
+}
+
 test "hidden files and subfolders are ignored" with scenarios {
   at_plant(() => {
     drop("archive/before", calling_for(100))
