@@ -22,6 +22,7 @@ None.
 11. No reading calls for a dose above `--max-dose`.
 12. Without `--max-dose` there's no ceiling, and every command is as it was before that option.
 13. A reading that's over the ceiling both with the trim and without it never changes the trim.
+14. The program's own log never keeps it logging without end.
 
 ## Other rules
 - With no command file, the first command is the safe rate. A damaged one stops the program from
@@ -55,6 +56,13 @@ None.
 - A missing drop folder or a failed write doesn't end the program. It's logged, and tried again at
   each step.
 - Symbolic links, pipes and files of over 4,096 bytes in the drop folder are skipped.
+- A pipe, or a file that's too large, warns once for as long as it stays so, even if it's renamed
+  within the folder or another such file is renamed over it. A restart, or a new look through the
+  whole folder, warns again.
+- For rule 14, a small file that holds one of the program's own "reading skipped" lines is skipped
+  with no warning. And of the files that are gone before they can be read, only the first after each
+  accepted reading warns. The program can't recognize a log that's made afresh for each line, if
+  it's unreadable or too large.
 - Old readings that are found when the whole folder is looked through get one line in the log
   between them. The look goes from the last name to the first. It also follows a flood of more files
   than Linux will report, and a reading that lands in that flood waits for its turn in the look.

@@ -22,7 +22,7 @@ That reading calls for 82.4 strokes a minute, so the rate goes one capped step, 
 
 It logs each computed rate, capped step and skipped reading to standard error, as lines of JSON. A
 log that nobody reads, or whose disk is full, doesn't hold up the pump: after a megabyte, lines are
-counted and dropped.
+counted and dropped. The log may be kept in the drop folder, where it's skipped like any stray file.
 
 It exits with 0 at SIGTERM, SIGINT or SIGHUP, 1 if it can't start or the pump is taken over, and 2
 for a wrong option. **While it isn't running, the command stays as it was,** so have a supervisor
@@ -191,7 +191,7 @@ command file, or what the pump does with it.
   doesn't answer, with a slow listing, or with a log that nobody reads, and that the program runs
   until it's signaled. So reaching the safe rate *on time* is only tested.
 - The options' names and defaults, the command file's name, that a trim of 0 is left out of it, and
-  what's logged.
+  what's logged. That includes that a log in the drop folder stops growing.
 - That the command file stays whole, and its trim true to its reading, through crashes, power cuts
   and disk faults, on a simulated machine. And that two copies don't both command the pump, even if
   its folder is replaced.

@@ -7,6 +7,7 @@ import system
 import tasks
 import unix { Watch, Watcher }
 import ./unread { Notice, Unread }
+import ./warned { Warned }
 
 // A reading is about a hundred bytes, so there's no point in loading a stray video.
 const max_file_bytes = 4096
@@ -90,6 +91,8 @@ fn identify(path: Path) -> io.Stat {
 }
 
 fn list(path: Path) {
+  // Some files may have gone unseen.
+  Warned.forget_all()
   Unread.begin_listing()
   names = ask_disk(path, forever, () => io.list_names(path))
   Unread.end_listing(names.filter(name => not is_hidden(name)))
@@ -124,11 +127,17 @@ fn keep_taking_notices(watcher: Watcher, path: Path) {
         :events_lost => Unread.ask_for_listing()
         :watch_ended => fail io.error(path, :missing)
         _ if change.is_folder or is_hidden(name) => {}
-        :closed_after_write | :moved_here => notices[name] = :landed
+        :closed_after_write => notices[name] = :landed
+        :moved_here => {
+          notices[name] = :landed
+          Warned.move_here(name, change.move_id)
+        }
         :created | :written => notices[name] = :changed
         // Some uploaders only let others read a file once they've closed it.
         :metadata_changed => if not notices.has(name) { notices[name] = :changed }
-        :moved_away | :removed | :unreadable => {}
+        :moved_away => Warned.move_away(name, change.move_id)
+        :removed => Warned.forget(name)
+        :unreadable => {}
       }
     }
 
@@ -147,5 +156,15 @@ pub fn DropFolder.read(self, name: Str) -> List<u8> {
   claim if succeeds { last io.Folder.read returned contents and result == contents }
 
   path = @path
-  ask_disk(path, max_answer_time, () => io.Folder.open_to_read(path).read(name, max_file_bytes))
+  ask_disk(path, max_answer_time, () => {
+    folder = io.Folder.open_to_read(path)
+    folder.read(name, max_file_bytes) catch e {
+      // A log is often for its owner's eyes only, but anyone can see its size.
+      if e.reason is :denied and folder.stat(name) is some(found) and found.size > max_file_bytes {
+        fail folder.error(name, :too_large)
+      }
+
+      fail e
+    }
+  })
 }

@@ -6,6 +6,7 @@ import ./controller { Controller, Now, Received, Refusal }
 import ./drop_folder { DropFolder }
 import ./reading { Defect }
 import ./unread { Arrival, Unread }
+import ./warned { Warned }
 
 pub unique type Intake {
   folder: DropFolder,
@@ -14,6 +15,9 @@ pub unique type Intake {
   last_offered: (Text, List<u8>)? = none,
   // A listing may have years of old readings, which get one line in the log between them.
   old_files: Int = 0,
+  // A file that's gone by the time that it's read may have been the log, on its way to a new name.
+  // So only one such file is warned of between two readings.
+  has_missed_file: Bool = false,
 }
 
 pub fn Intake.new(folder: Path) -> Intake { Intake { folder: DropFolder { path: folder } } }
@@ -77,6 +81,8 @@ fn Intake.take_in(edit self, edit state: Controller, arrival: Arrival) {
       Defect(:half_written) if arrival.notice is :changed => {}  // The rest may be on its way.
       Defect(defect) => log_skipped(arrival.name, defect.message)
       io.Error { reason: :is_folder, .. } => {}
+      io.Error { reason: :too_large | :not_file, .. } if not Warned.add(arrival.name) => {}
+      io.Error { reason: :missing, .. } if replace(edit @has_missed_file, true) => {}
       io.Error(failure) => log_skipped(arrival.name, "it can't be read: {failure.reason}")
     }
   }
@@ -88,7 +94,12 @@ fn Intake.offer_file(edit self, edit state: Controller, arrival: Arrival) {
   claim after reading.parse returned _ { Controller.offer called }
 
   contents = @folder.read(arrival.name)
-  sample = reading.parse(contents)
+  Warned.forget(arrival.name)
+  sample = reading.parse(contents) catch defect {
+    if is_own_log(contents) { return }
+    fail defect
+  }
+
   is_repeat = @last_offered == (arrival.name, contents)
   @last_offered = (arrival.name, contents)
 
@@ -99,11 +110,15 @@ fn Intake.offer_file(edit self, edit state: Controller, arrival: Arrival) {
     fail refusal
   }
 
+  @has_missed_file = false
   logging.info("reading accepted", [("file", "{arrival.name}"), ("reading", "{sample.taken_at}")])
   if replaced is some(taken_at) {
     logging.info("reading replaced before its step", [("reading", "{taken_at}")])
   }
 }
+
+// To warn of a file that these warnings are written to would only make another.
+fn is_own_log(contents: [u8]) -> Bool { contents.contains(`"msg":"reading skipped"`) }
 
 fn log_skipped(name: Str, reason: LogLine) {
   logging.warn("reading skipped", [("file", "{name}"), ("reason", reason)])

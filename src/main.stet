@@ -18,6 +18,7 @@ import ./pump_lock { PumpLock, TakenOver }
 import ./reading { Measure }
 import ./trim { TrimGain, TrimLimit, Trimming }
 import ./unread { Unread, UnreadFiles }
+import ./warned { Warned, WarnedFiles }
 
 // Nothing reaches the command file but the loop's commands, so the loop's claims cover them all.
 claim never uses files except [files.read, io.lock, command_file.save]
@@ -156,7 +157,7 @@ fn serve(options: Options) -> u8 {
     Controller.new(options.settings(), intake.now())
   }
 
-  with Log, Backlog = JsonLog.open(), Unread = UnreadFiles.new() {
+  with Log, Backlog = JsonLog.open(), Unread = UnreadFiles.new(), Warned = WarnedFiles.new() {
     logging.info("started", [("rate", "{state.command.strokes_per_minute}")])
     _ = sockets.until_signal([:int, :term, :hup], 5s, () => {
       tasks.cancel_when(

@@ -394,6 +394,57 @@ test "a file that's too large warns once, and a reading may then take its name" 
   })
 }
 
+test "a file warns again once it has stopped being too large, or has gone" with scenarios {
+  at_plant(() => {
+    process = start()
+    between = each("small", "removed", "moved out", "moved aside")
+    drop("file", "x".repeat(5000))
+    wait(1s)
+    match between {
+      "small" => drop("file", calling_for(40))
+      "removed" => scenarios.remove_file("drop/file")
+      "moved out" => rename("drop/file", "elsewhere")
+      else => rename("drop/file", "drop/aside")
+    }
+
+    wait(1s)
+    drop("file", "x".repeat(5000))
+    wait(1s)
+    expect times_logged(process, "too large") == 2 and times_logged(process, "skipped") == 2
+  })
+}
+
+test "other bad files warn each time that they're written" with scenarios {
+  at_plant(() => {
+    process = start()
+    for _ in 0..3 {
+      drop("file", "junk")
+      wait(1s)
+    }
+
+    expect times_logged(process, "half-written") == 3
+  })
+}
+
+test "of the files that are gone before they're read, one warns between readings" with scenarios {
+  at_plant(() => {
+    process = start()
+    for round in 1..=2 {
+      process.signal(:stop)
+      for name in ["a", "b"] {
+        drop(name, "")
+        scenarios.remove_file("drop/{name}")
+      }
+
+      process.signal(:cont)
+      wait(1s)
+      expect times_logged(process, "no such file") == round
+      drop("good", calling_for(40))
+      wait(1s)
+    }
+  })
+}
+
 fn rename(from: Path, to: Path) {
   main_host().run_function(() => io.rename(from, to, durable: false) catch e { panic("{e}") })
 }

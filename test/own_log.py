@@ -42,3 +42,10 @@ def check(name, command):
 
 check("appended", f"{PROGRAM} 2>> drop/log")
 check("piped", f"{PROGRAM} 2>&1 | {ADD_EACH_LINE}")
+
+# Some kernels report writes to a named pipe, and all report its close.
+check(
+    "named pipe",
+    f"mkfifo drop/pipe; cat <> drop/pipe >> drop/log & "
+    f"{PROGRAM} 2>&1 | {ADD_EACH_LINE.replace('drop/log', 'drop/pipe')}",
+)
