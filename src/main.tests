@@ -636,6 +636,71 @@ test "restarts don't put off the stale timeout after the clock is set back" with
   })
 }
 
+fn leave_stale_pump_at(rate: Rate) {
+  long_ago = Clock.now() - 1h
+  leave_command(Command {
+    strokes_per_minute: rate,
+    latest_reading: long_ago,
+    received_at: long_ago,
+  })
+}
+
+fn stop(process: HostProcess, is_killed: Bool) {
+  process.signal(if is_killed { :kill } else { :term })
+  expect process.wait_for_exit(1s) is not none
+}
+
+test "quick restarts don't put off the move to the safe rate, or speed it up" with scenarios {
+  (runs, seconds, is_killed) = each((8, 4, false), (32, 1, true))
+  at_plant(() => {
+    leave_stale_pump_at(120)
+    var before = rate(), changed_at = Clock.now()
+    for _ in 0..runs {
+      process = start_command(plant)
+      for _ in 0..seconds * 10 {
+        if rate_after(100ms) != before {
+          expect before - rate() == 10 and Clock.now() - changed_at >= 4.9s
+          before = rate()
+          changed_at = Clock.now()
+        }
+      }
+
+      stop(process, is_killed)
+    }
+
+    expect rate() == 60
+  })
+}
+
+test "good readings are used in runs that are shorter than a step" with scenarios {
+  at_plant(() => {
+    for i in 0..5 {
+      drop("{i}", calling_for(90))
+      process = start_command(plant)
+      wait(4s)
+      stop(process, is_killed: false)
+    }
+
+    expect rate() == 60
+  })
+}
+
+test "a reading that's there at the start comes before the safe rate" with scenarios {
+  has_run_before = each(false, true)
+  at_plant(() => {
+    leave_stale_pump_at(80)
+    if has_run_before {
+      stop(start(), is_killed: false)
+      wait(1m)
+    }
+
+    for i in 0..20 { drop("old{i}", calling_for(0, 24h)) }
+    drop("new", calling_for(110))
+    _ = start_command(plant)
+    expect next_change() == 10
+  })
+}
+
 test "a steady stream of bad files doesn't delay a step" with scenarios {
   at_plant(() => {
     leave_pump_at(70)
