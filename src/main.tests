@@ -701,6 +701,40 @@ test "a reading that's there at the start comes before the safe rate" with scena
   })
 }
 
+type Hundredths = Int where 0 <= it <= 250
+data Run { up: Hundredths, is_killed: Bool, down: Hundredths }
+type Runs = List<Run> where it.size <= 8
+
+// The pump is on its way down to the safe rate, so every step shows.
+test "however it's restarted, no step is early or late" (runs: Runs) with scenarios {
+  at_plant(() => {
+    leave_stale_pump_at(120)
+    arguments = plant.replace("--max-step 10", "--max-step 1") + " --step-every 1s"
+    var before = rate(), changed_at = Clock.now(), waits_from: Moment? = none
+    for run in runs {
+      process = start_command(arguments)
+      started = Clock.now()
+      waits_from = waits_from else started
+      for tick in 0..=run.up + run.down {
+        if tick == run.up { stop(process, run.is_killed) }
+        if rate_after(10ms) != before {
+          expect before - rate() == 1 and Clock.now() - changed_at >= 990ms
+          before = rate()
+          changed_at = Clock.now()
+          waits_from = changed_at
+        }
+
+        if waits_from is some(since) {
+          if tick < run.up { expect Clock.now() < max(since + 1s, started) + 100ms }
+
+          // A run that ends just as a wait begins may not have saved that time.
+          if tick == run.up and Clock.now() - since < 100ms { waits_from = none }
+        }
+      }
+    }
+  })
+}
+
 test "a steady stream of bad files doesn't delay a step" with scenarios {
   at_plant(() => {
     leave_pump_at(70)
