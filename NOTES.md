@@ -9,7 +9,8 @@ None.
 3. A reading file that's half-written or fails its checksum never changes the rate.
 4. A reading that's no newer than the latest one used never changes the rate, even after a restart.
 5. When no valid reading arrives within the stale timeout, the rate moves to the safe rate, a capped
-   step at a time. Bad files, restarts and slow listings don't put that off.
+   step at a time. Bad files, restarts and slow listings don't put that off, and restarts don't
+   speed it up.
 6. With the same trim, more oxygen never calls for less sulfite, and a higher residual never calls
    for more.
 7. The pump controller never sees a half-written command.
@@ -40,6 +41,15 @@ None.
 - A restart doesn't renew the stale timeout, which still counts from the arrival of the latest
   reading used, or from its date if the command file has no `received_at`. If the file has neither
   time, or the time is ahead of the clock, readings are stale from the start.
+- A run's first step comes `--step-every` after the last one that made a new command. If the program
+  can't tell when that was, it counts from its start, and the runs that follow do too. That's so if
+  .last-step.json is missing, damaged, ahead of the clock or for another command, as it may be after
+  a power cut or a kill in the middle of a step. A first command that moves the rate to meet new
+  limits counts as a step. A clock that's set forward between runs can bring one step early.
+- A run's first step waits up to half a second for the files in the drop folder to be listed and
+  read. So where that's slow, runs of under half a second take no step.
+- If .last-step.json can't be written, that warns and the steps go on, but each run then begins with
+  a whole wait.
 - If the clocks were wrongly set ahead and are put back, true readings are skipped as older, and the
   rate goes to the safe rate. To recover, stop the program and delete `latest_reading` from
   command.json. The trim is kept, and the next reading counts as the first ever used.

@@ -58,6 +58,9 @@ until it has used one. The number `trim_mg_l` follows them, unless the trim is 0
 **Nobody may edit the command while the program runs.** It's only read at the start, so the next
 step would overwrite the edit, and could move the pump by more than the cap.
 
+The program also keeps .last-step.json there, with the time of its last step. The pump controller
+can ignore it, and it's safe to delete.
+
 ## The rate
     gap                = setpoint − residual_ppm
     dose, in mg/L      = ratio × oxygen_ppb / 1000 + gain × gap + trim, or 0 if that's less,
@@ -77,6 +80,9 @@ Every `--step-every` (5 s), the program takes at most one step, of at most `--ma
   calls for, or the pump's nearest limit.
 - If none has arrived for `--stale-after` (5 minutes), it steps toward `--safe-rate`.
 - Otherwise the rate holds.
+
+A restart keeps to that pace, however short the runs are. If a step fell due while the program was
+down, it takes one as soon as it has looked in the drop folder, and doesn't make up the others.
 
 A reading is valid if it's whole, passes its checksum, is newer than the latest one used and any
 that's waiting for its step, and is dated within `--stale-after` of this machine's clock. NOTES.md
@@ -153,8 +159,8 @@ command.
   over.
 - After the timeout, each step gets a whole cap closer to the safe rate, or reaches it.
 - Over and over, the program waits for readings, takes one step, and writes any new command. A
-  failed write is tried again in place of the next step. The wait comes first, so **a run that's
-  shorter than `--step-every` takes no step,** even if the readings are stale.
+  failed write is tried again in place of the next step. Each wait is for `--step-every`, except
+  that a run's first may be shorter. That it's shorter by the right amount is only tested.
 
 **The dose**
 - The rate that a reading calls for is exactly the formula above, with the options that were given,
@@ -190,6 +196,8 @@ command file, or what the pump does with it.
 - That a wait lasts about `--step-every`, even amid bad files, with a file or a drop folder that
   doesn't answer, with a slow listing, or with a log that nobody reads, and that the program runs
   until it's signaled. So reaching the safe rate *on time* is only tested.
+- That restarts neither put off steps nor hurry them, and that a reading in a small folder at the
+  start comes before the safe rate.
 - The options' names and defaults, the command file's name, that a trim of 0 is left out of it, and
   what's logged. That includes that a log in the drop folder stops growing.
 - That the command file stays whole, and its trim true to its reading, through crashes, power cuts

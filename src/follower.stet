@@ -8,6 +8,7 @@ import ./controller { Controller, Step }
 import ./dose { Trim }
 import ./drop_folder { DropFolder }
 import ./intake { Intake }
+import ./pace
 import ./pump_lock { PumpLock }
 import ./reading
 
@@ -16,6 +17,7 @@ pub fn run(
   readings: Path,
   pump_folder: Path,
   step_every: Duration,
+  last_step: Moment?,
   edit lock: PumpLock,
 ) {
   proved require state.waiting is none
@@ -84,9 +86,10 @@ pub fn run(
   claim before Controller.step(current, _) { intake.is_fed_by_offers(old state, current) }
 
   // The loop can't idle or hurry. Each wait is followed by a step, or by another try at a failed
-  // write. No two steps share a wait, and what a step decides is sent before the next wait.
+  // write. No two steps share a wait, and what a step decides is sent before the next wait. Only
+  // the first wait may be short, since an earlier run may have begun it.
   claim before Intake.collect(_, current, duration) {
-    duration == step_every
+    (if Intake.collect called { duration == step_every } else { duration <= step_every })
       and last send(_, sent) returned _
       and sent == current.command
       and after Intake.collect returned _ { Controller.step called or send called }
@@ -100,6 +103,11 @@ pub fn run(
     last send(_, sent) returned true
       and sent == current.command
       and after Controller.step returned _ { Intake.collect called }
+  }
+
+  // The time that's kept for the next run is that of a command which the pump is sure to have.
+  claim before pace.save(folder, command, _) {
+    folder == pump_folder and last send(_, sent) returned true and sent == command
   }
 
   // A listing can take any length of time, so it's no job for the task that takes the steps.
@@ -126,13 +134,22 @@ pub fn run(
 
   var inbox = Intake.new(readings)
   var is_sent = send(pump_folder, state.command, edit lock), was_stale = false
+
+  // The first wait is what's left of the one that began at the last step, in whichever run.
+  since = pace.waiting_since(last_step, Clock.now())
+  if is_sent { pace.save(pump_folder, state.command, since) }
+  inbox.take_first_look(edit state, step_every)
+  var wait = pace.time_left(since, Clock.now(), step_every)
+
   loop {
     invariant last send(_, previous) returned is_written
       and previous == state.command
       and is_written == is_sent
     invariant state.settings == settings and intake.is_fed_by_offers(old state, state)
+    invariant if Intake.collect called { wait == step_every } else { wait <= step_every }
 
-    inbox.collect(edit state, step_every)
+    inbox.collect(edit state, wait)
+    wait = step_every
     if tasks.is_canceled() { return }
 
     time = Clock.monotonic()
@@ -143,6 +160,7 @@ pub fn run(
     // from it, so the same command is sent until it gets through.
     if is_sent { log_step(state.step(time) else continue) }
     is_sent = send(pump_folder, state.command, edit lock)
+    if is_sent { pace.save(pump_folder, state.command, Clock.now()) }
   }
 }
 

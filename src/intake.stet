@@ -8,6 +8,9 @@ import ./reading { Defect }
 import ./unread { Arrival, Unread }
 import ./warned { Warned }
 
+// That's ample for a small folder. A large or slow one mustn't use up the whole of a short run.
+const max_first_look = 500ms
+
 pub unique type Intake {
   folder: DropFolder,
   // A file's name and contents. One delivery may be noticed several times, as it's written, closed
@@ -42,6 +45,29 @@ pub spec fn is_fed_by_offers(was: Controller, state: Controller) -> Bool {
       })
 }
 
+// Takes in the files that are there at the start, so that they come before a step that's due at
+// once. It reads for at most `duration` once they're listed, and leaves the rest for `collect`.
+pub fn Intake.take_first_look(edit self, edit state: Controller, duration: Duration) {
+  claim state.command == old state.command and state.settings == old state.settings
+  claim is_fed_by_offers(old state, state)
+
+  drop_folder.check_watch()
+  tasks.limit_waits(max_first_look, () => @take_in_listing(edit state, duration))
+}
+
+fn Intake.take_in_listing(edit self, edit state: Controller, duration: Duration) {
+  claim state.command == old state.command and state.settings == old state.settings
+  claim is_fed_by_offers(old state, state)
+
+  _ = unread.changed.wait_until(forever, () => not (Unread.is_listing_due() or Unread.is_listing()))
+  deadline = Clock.monotonic() + duration
+  while not tasks.is_canceled() and Clock.monotonic() < deadline and Unread.first() is not none {
+    invariant is_fed_by_offers(old state, state)
+
+    @take_in_next(edit state)
+  }
+}
+
 // Takes in readings for `duration`, or until the task is canceled. The rest wait for the next call.
 pub fn Intake.collect(edit self, edit state: Controller, duration: Duration) {
   // Taking readings in never changes the rate. Only the next step can.
@@ -57,15 +83,24 @@ pub fn Intake.collect(edit self, edit state: Controller, duration: Duration) {
     time_left = deadline - Clock.monotonic()
     if time_left <= 0s { return }
     _ = unread.changed.wait_until(time_left, () => Unread.first() is not none)
-    if Unread.first() is some(arrival) {
-      @take_in(edit state, arrival)
-      Unread.remove(arrival)
-    }
+    @take_in_next(edit state)
+  }
+}
 
-    if @old_files > 0 and Unread.first() is none {
-      logging.info("old readings skipped", [("count", "{@old_files}")])
-      @old_files = 0
-    }
+fn Intake.take_in_next(edit self, edit state: Controller) {
+  claim state.command == old state.command and state.settings == old state.settings
+  claim is_fed_by_offers(old state, state)
+
+  if Unread.first() is some(arrival) {
+    @take_in(edit state, arrival)
+
+    // A read that was cut short is tried again.
+    if not tasks.is_canceled() { Unread.remove(arrival) }
+  }
+
+  if @old_files > 0 and Unread.first() is none {
+    logging.info("old readings skipped", [("count", "{@old_files}")])
+    @old_files = 0
   }
 }
 

@@ -13,6 +13,7 @@ import ./drop_folder
 import ./follower
 import ./intake
 import ./json_log { Backlog, JsonLog }
+import ./pace
 import ./pump { Limits }
 import ./pump_lock { PumpLock, TakenOver }
 import ./reading { Measure }
@@ -21,9 +22,10 @@ import ./unread { Unread, UnreadFiles }
 import ./warned { Warned, WarnedFiles }
 
 // Nothing reaches the command file but the loop's commands, so the loop's claims cover them all.
-claim never uses files except [files.read, io.lock, command_file.save]
+claim never uses files except [files.read, io.lock, command_file.save, pace.save]
 claim never uses command_file.save except [follower.send]
 claim never uses follower.send except [follower.run]
+claim never uses pace.save except [follower.run]
 claim never uses follower.run except [serve]
 
 // Sets a sulfite pump's stroke rate from analyzer readings. Rates are in strokes per minute.
@@ -157,11 +159,25 @@ fn serve(options: Options) -> u8 {
     Controller.new(options.settings(), intake.now())
   }
 
+  // A first command that moves the rate, to meet new limits, is a step in itself.
+  last_step = match saved {
+    some(command) if command.strokes_per_minute == state.command.strokes_per_minute =>
+      pace.load(pump_folder, command)
+    else => none
+  }
+
   with Log, Backlog = JsonLog.open(), Unread = UnreadFiles.new(), Warned = WarnedFiles.new() {
     logging.info("started", [("rate", "{state.command.strokes_per_minute}")])
     _ = sockets.until_signal([:int, :term, :hup], 5s, () => {
       tasks.cancel_when(
-        () => follower.run(edit state, readings, pump_folder, options.step_every, edit lock),
+        () => follower.run(
+          edit state,
+          readings,
+          pump_folder,
+          options.step_every,
+          last_step,
+          edit lock,
+        ),
         () => {
           _ = tasks.all(() => drop_folder.keep_watching(readings), json_log.keep_flushing)
         },

@@ -701,6 +701,78 @@ test "a reading that's there at the start comes before the safe rate" with scena
   })
 }
 
+// Runs until the pump has stepped from 80 to 70, and a second more.
+fn stop_after_a_step() {
+  leave_stale_pump_at(80)
+  process = start()
+  expect rate_after(5s) == 70
+  stop(process, is_killed: true)
+}
+
+test "after a long stop, one step is taken at once and no more are made up" with scenarios {
+  at_plant(() => {
+    stop_after_a_step()
+    wait(1h)
+    _ = start_command(plant)
+    expect [rate_after(100ms), rate_after(4.8s), rate_after(200ms)] == [60, 60, 50]
+  })
+}
+
+type Doubt = no_time | damaged_time | other_command | clock_set_back | new_limits
+
+test "if the last step may have been just now, a run begins with a whole wait" with scenarios {
+  doubt = each(Doubt.all)
+  at_plant(() => {
+    stop_after_a_step()
+    wait(1m)
+    var arguments = plant
+    match doubt {
+      :no_time => scenarios.remove_file("pump/.last-step.json")
+      :damaged_time => write_file("pump/.last-step.json", "\{")
+      :other_command => leave_pump_at(70)
+      :clock_set_back => move_clock(-24h)
+      :new_limits => arguments = plant.replace("--max-rate 120", "--max-rate 65")
+    }
+
+    // But the next run doesn't begin it again.
+    process = start(arguments)
+    before = rate()
+    stop(process, is_killed: true)
+    _ = start(arguments)
+    expect [rate_after(2.9s), rate_after(200ms)] == [before, before - 10]
+  })
+}
+
+test "a file that hangs doesn't use up every short run" with scenarios {
+  at_plant(() => {
+    leave_stale_pump_at(80)
+    drop("hung", "junk")
+    set_disk_fault(:stalled("drop/hung"))
+    for _ in 0..12 { stop(start(), is_killed: true) }
+    expect rate() == 60
+  })
+}
+
+test "a file that's slow to answer at the start is still read" with scenarios {
+  at_plant(() => {
+    drop("slow", calling_for(35))
+    set_disk_fault(:stalled("drop/slow"))
+    _ = start()
+    set_disk_fault(:ok)
+    expect rate_after(5s) == 35
+  })
+}
+
+test "steps go on if their time can't be saved" with scenarios {
+  at_plant(() => {
+    leave_stale_pump_at(50)
+    write_file("pump/.last-step.json/in the way", "")
+    process = start()
+    expect [rate_after(5s), rate_after(5s), rate_after(1m)] == [40, 30, 30]
+    expect times_logged(process, "can't save the step's time") == 3
+  })
+}
+
 type Hundredths = Int where 0 <= it <= 250
 data Run { up: Hundredths, is_killed: Bool, down: Hundredths }
 type Runs = List<Run> where it.size <= 8
@@ -1380,7 +1452,8 @@ table Ceiling | option: Str       | billionths: Int? {
 }
 
 // The model is written from SPEC.md and README.md, and shares no code with the program. A restart
-// changes nothing in it. Its rates are in tenths, and its trim and doses are in billionths.
+// changes nothing in it, unless a power cut has lost the last step's time, which costs a step. Its
+// rates are in tenths, and its trim and doses are in billionths.
 test "it matches a plain model" (events: Events, room: TrimRoom, ceiling: Ceiling) with scenarios {
   at_plant(() => {
     arguments = plant
@@ -1422,12 +1495,17 @@ test "it matches a plain model" (events: Events, room: TrimRoom, ceiling: Ceilin
         }
         :silence(length) => seconds = length
         :restart(is_power_cut) => {
-          // The pause keeps the new run's steps on the same beat.
+          last_step = read_file("pump/.last-step.json")
           if is_power_cut { scenarios.power_loss() } else { process.signal(:kill) }
+          is_remembered = read_file("pump/.last-step.json") == last_step
+          expect is_remembered or is_power_cut
+
+          // The new run starts just as a step is due.
           wait(500ms)
           process = start_command(arguments)
           warned.clear()
           wait(500ms)
+          if is_remembered and now >= stale_at { expected += (300 - expected).clamp(-100, 100) }
           now += 1
         }
       }

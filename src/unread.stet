@@ -31,7 +31,7 @@ pub type UnreadFiles {
   is_under_way: Bool = false,  // The last one hasn't ended.
 }
 
-pub fn UnreadFiles.new() -> UnreadFiles { UnreadFiles {} }
+pub fn UnreadFiles.new() -> UnreadFiles { UnreadFiles { is_due: true } }
 
 fn UnreadFiles.add_noticed(edit self, notices: Map<Text, Notice>) {
   for name, notice in notices { @noticed.push_back(Arrival { name, notice }) }
@@ -60,7 +60,10 @@ fn UnreadFiles.end_listing(edit self, take names: List<Text>) {
   changed.wake_all()
 }
 
-fn UnreadFiles.clear(edit self) { self = UnreadFiles {} }
+fn UnreadFiles.clear(edit self) {
+  self = UnreadFiles {}
+  changed.wake_all()
+}
 
 // What has just landed doesn't wait for the end of a long listing. Analyzers tend to name files by
 // their time, so a listing is read from its end, which finds the newest soonest.

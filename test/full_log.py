@@ -5,6 +5,9 @@ import json, os, pathlib, resource, signal, subprocess, time
 OPTIONS = """--readings drop --pump pump --setpoint 30 --stroke-mg 10 --min-rate 5 --max-rate 120
   --safe-rate 30 --max-step 10 --step-every 50ms""".split()
 
+# The limit applies to every file, so the log starts out larger than those in the pump's folder.
+PADDING = " " * 200
+
 
 def limit_file_size(size, process_id=0):
     resource.prlimit(process_id, resource.RLIMIT_FSIZE, (size, resource.RLIM_INFINITY))
@@ -20,9 +23,10 @@ def check_log(room):
 
     def prepare():
         signal.signal(signal.SIGXFSZ, signal.SIG_IGN)
-        limit_file_size(room)
+        limit_file_size(len(PADDING) + room)
 
-    with open(home / "log", "w") as log:
+    (home / "log").write_text(PADDING)
+    with open(home / "log", "a") as log:
         arguments = [os.environ["PROGRAM"], *OPTIONS]
         program = subprocess.Popen(arguments, cwd=home, stderr=log, preexec_fn=prepare)
     try:
@@ -36,7 +40,7 @@ def check_log(room):
         assert program.wait() == 0
 
     # The line that was cut off is written again, in full.
-    text = (home / "log").read_text()
+    text = (home / "log").read_text().removeprefix(PADDING)
     start = text.rfind("\n", 0, room) + 1
     assert text[room:].startswith("\n" + text[start:room]), (room, text)
 
@@ -52,7 +56,6 @@ def check_log(room):
     ], (room, messages)
 
 
-# The disk may fill at any point in a line. The command's file needs 30 bytes, and the steps' lines
-# come to about 550.
+# The disk may fill at any point in a line. The steps' lines come to about 550 bytes.
 for room in range(30, 520, 17):
     check_log(room)

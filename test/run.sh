@@ -137,3 +137,13 @@ wait_for rate_is 40.0
 
 kill -TERM $follower
 wait $follower
+
+echo "Runs that are each shorter than a step still reach the safe rate."
+printf '{"strokes_per_minute":50}' > pump/command.json
+mkdir empty
+short_run() {
+  timeout -s KILL 0.3 "$PROGRAM" --readings empty --pump pump --setpoint 30 --stroke-mg 10 \
+    --min-rate 5 --max-rate 120 --safe-rate 30 --max-step 10 --step-every 1s 2> log || true
+  rate_is 30.0
+}
+wait_for short_run
