@@ -160,7 +160,8 @@ command.
 - After the timeout, each step gets a whole cap closer to the safe rate, or reaches it.
 - Over and over, the program waits for readings, takes one step, and writes any new command. A
   failed write is tried again in place of the next step. Each wait is for `--step-every`, except
-  that a run's first may be shorter. That it's shorter by the right amount is only tested.
+  that a run's first, which follows a look in the drop folder, may be shorter. The length of those
+  two is only tested.
 
 **The dose**
 - The rate that a reading calls for is exactly the formula above, with the options that were given,

@@ -18,8 +18,6 @@ const max_answer_time = 2s
 
 const check_is_due = tasks.Notify.new()
 
-pub data DropFolder { path: Path }
-
 // The path now leads to another folder.
 data Replaced {}
 
@@ -146,16 +144,15 @@ fn keep_taking_notices(watcher: Watcher, path: Path) {
 }
 
 // Others write to this folder, so a link isn't followed and a pipe isn't opened.
-pub fn DropFolder.read(self, name: Str) -> List<u8> {
+pub fn read(path: Path, name: Str) -> List<u8> {
   claim before io.Folder.read(folder, asked, _) {
-    asked == name and any io.Folder.open_to_read(path) returned opened {
-      path == @path and opened.name == folder.name
+    asked == name and any io.Folder.open_to_read(from) returned opened {
+      from == path and opened.name == folder.name
     }
   }
 
   claim if succeeds { last io.Folder.read returned contents and result == contents }
 
-  path = @path
   ask_disk(path, max_answer_time, () => {
     folder = io.Folder.open_to_read(path)
     folder.read(name, max_file_bytes) catch e {

@@ -6,7 +6,7 @@ import tasks
 import ./command_file { Command }
 import ./controller { Controller, Step }
 import ./dose { Trim }
-import ./drop_folder { DropFolder }
+import ./drop_folder
 import ./intake { Intake }
 import ./pace
 import ./pump_lock { PumpLock }
@@ -114,16 +114,16 @@ pub fn run(
   claim never uses Fs.list
 
   // The controller is only offered what a file in the drop folder says.
-  claim before DropFolder.read(folder, _) { folder.path == readings }
+  claim before drop_folder.read(folder, _) { folder == readings }
   claim before Controller.offer(_, sample, _) {
-    last DropFolder.read returned contents and reading.is_file_for(contents, sample)
+    last drop_folder.read returned contents and reading.is_file_for(contents, sample)
   }
 
   // It's told the time as the clocks gave it, once the file was read or the wait was over.
   claim before Controller.offer(_, _, now) {
     last intake.now returned time
       and now == time
-      and after DropFolder.read returned _ { intake.now called }
+      and after drop_folder.read returned _ { intake.now called }
   }
 
   claim before Controller.step(_, now) {

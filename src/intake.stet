@@ -3,7 +3,7 @@ import io
 import logging
 import tasks
 import ./controller { Controller, Now, Received, Refusal }
-import ./drop_folder { DropFolder }
+import ./drop_folder
 import ./reading { Defect }
 import ./unread { Arrival, Unread }
 import ./warned { Warned }
@@ -12,7 +12,7 @@ import ./warned { Warned }
 const max_first_look = 500ms
 
 pub unique type Intake {
-  folder: DropFolder,
+  folder: Path,
   // A file's name and contents. One delivery may be noticed several times, as it's written, closed
   // and given its mode, and those aren't worth logging as repeats.
   last_offered: (Text, List<u8>)? = none,
@@ -23,7 +23,7 @@ pub unique type Intake {
   has_missed_file: Bool = false,
 }
 
-pub fn Intake.new(folder: Path) -> Intake { Intake { folder: DropFolder { path: folder } } }
+pub fn Intake.new(folder: Path) -> Intake { Intake { folder } }
 
 pub fn now() -> Now {
   claim last Clock.now returned wall and result.wall == wall
@@ -125,10 +125,10 @@ fn Intake.take_in(edit self, edit state: Controller, arrival: Arrival) {
 
 fn Intake.offer_file(edit self, edit state: Controller, arrival: Arrival) {
   // Once a file is read it's parsed, and if it's good it's offered.
-  claim after DropFolder.read returned _ { reading.parse called }
+  claim after drop_folder.read returned _ { reading.parse called }
   claim after reading.parse returned _ { Controller.offer called }
 
-  contents = @folder.read(arrival.name)
+  contents = drop_folder.read(@folder, arrival.name)
   Warned.forget(arrival.name)
   sample = reading.parse(contents) catch defect {
     if is_own_log(contents) { return }

@@ -102,7 +102,7 @@ def flood(plant):
 
 
 def check_listing(cause, is_during_another):
-    """Whatever calls for a listing, and whenever, the steps keep their pace and the listing counts."""
+    """Whatever calls for a listing, and whenever, steps keep their pace and the listing counts."""
     with Plant(f"{cause.__name__}-{is_during_another}", 120, max_step=1) as plant:
         if is_during_another:
             plant.wait_until(lambda: plant.rate() <= 110, LISTING, "the steps were put off")
