@@ -45,7 +45,8 @@ None.
   can't tell when that was, it counts from its start, and the runs that follow do too. That's so if
   .last-step.json is missing, damaged, ahead of the clock or for another command, as it may be after
   a power cut or a kill in the middle of a step. A first command that moves the rate to meet new
-  limits counts as a step. A clock that's set forward between runs can bring one step early.
+  limits counts as a step, and so does the machine's own start, since a power cut may have undone
+  one. A clock that's set forward between runs can bring one step early.
 - A run's first step waits up to half a second for the files in the drop folder to be listed and
   read. So where that's slow, runs of under half a second take no step.
 - If .last-step.json can't be written, that warns and the steps go on, but each run then begins with

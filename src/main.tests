@@ -583,6 +583,9 @@ test "whatever fails, the pump sees whole commands, each within a cap of the las
     files = [calling_for(100, 3s), calling_for(0, 2s), calling_for(100, 1s)]
 
     // The pump controller has a task of its own, since time also passes while `simulate` is ending.
+    // It looks often while there are faults, so as to see each command. A simulated machine is back
+    // from a power cut at once, with its uptime running on, so a step may closely follow one that
+    // the cut undid.
     (_, seen) = tasks.all(
       () => simulate(
         () => for i, file in files {
@@ -590,7 +593,7 @@ test "whatever fails, the pump sees whole commands, each within a cap of the las
           wait(5s)
         }
       ),
-      () => List.filled_by(400, _ => rate_after(1s)),
+      () => List.filled_by(2000, _ => rate_after(10ms)) + List.filled_by(380, _ => rate_after(1s)),
     )
 
     for i in 1..seen.size { expect (seen[i] - seen[i - 1]).abs() <= 10 }
@@ -740,6 +743,20 @@ test "if the last step may have been just now, a run begins with a whole wait" w
     stop(process, is_killed: true)
     _ = start(arguments)
     expect [rate_after(2.9s), rate_after(200ms)] == [before, before - 10]
+  })
+}
+
+// The pump may have seen a step that a power cut then undid, along with its time.
+test "no step comes sooner than a whole wait after the machine starts" with scenarios {
+  at_plant(() => {
+    leave_pump_at(80)
+    write_file(
+      "pump/.last-step.json",
+      "\{\"command\":{saved_text()},\"at\":\"{Clock.now() - 1h}\"}",
+    )
+    wait(2s)
+    _ = start_command(plant)
+    expect [rate_after(2.9s), rate_after(200ms)] == [80, 70]
   })
 }
 

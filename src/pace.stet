@@ -4,6 +4,7 @@ import io
 import json { Json }
 import logging
 import tasks
+import unix { Process }
 import ./command_file { Command }
 
 // It names its command, so that it can't be taken for the time of a later one.
@@ -13,10 +14,14 @@ LastStep is Json { is_saved = true }
 
 pub fn path_in(folder: Path) -> Path { "{folder}/.last-step.json" }
 
-// Returns when the step to `command` was taken, or none if there's no telling.
+// Returns the latest that the last step may have been, or none if there's no telling.
 pub fn load(folder: Path, command: Command) -> Moment? {
   found = json.decode_saved<LastStep>(io.read(path_in(folder))) catch _ { return none }
-  if found.command == command { found.at } else { none }
+  if found.command != command { return none }
+
+  // A power cut may have undone a later step that wasn't yet on the disk, but that the pump saw.
+  booted_at = Clock.now() - Process.read_clock(:since_boot) / 1_000_000 * 1ms
+  max(found.at, booted_at)
 }
 
 // Losing this only starts one wait over, so it isn't flushed to disk, and a failure is just logged.
