@@ -1248,7 +1248,10 @@ test "whatever fails, each reading that's used teaches the trim once" with scena
       expect command.trim_mg_l == Billionths(0.001) * ((latest - first) / 3m)
     }
 
-    expect report(28, first + 30m).1 == 0.01
+    // The faults have moved the steps off their beat, so this one may still be being written.
+    _ = report(28, first + 30m)
+    wait(100ms)
+    expect saved_command().trim_mg_l == 0.01
   })
 }
 
