@@ -50,6 +50,11 @@
 - The program locks the `--pump` folder, and the file .lock in it, for as long as it runs. If the
   folder is replaced, it locks the new one before its next write. It exits instead if another copy
   got there first, or if the command there isn't its own, and a restart carries on from that one.
+- So putting back an older copy of that folder can make the pump jump to the rate in it.
+- A command that's edited or deleted isn't noticed or put right until the next step, which may never
+  come.
+- A lease on command.json holds the pump at its rate, with no error logged. A signal then takes 5
+  seconds to end the program, which doesn't exit with 0.
 - A failed write doesn't end the program. It's logged, and tried again at each step.
 - A command that couldn't be written keeps the trim that it learned. If its reading is stale by the
   time that it gets through, the rate can go one step away from the safe rate before it turns back.
@@ -57,6 +62,9 @@
 ### Clocks
 - A file that's found in the folder counts as arriving when it's read. So a restart can use a
   reading that was refused earlier as dated too far ahead, if the clock has caught up.
+- So can any later change to that reading's file, even a `chmod`, with no restart.
+- A reading that's dated ahead shuts out true ones, and its rate holds, for up to `--stale-after`.
+- An analyzer whose clock is fast, and that reports often enough, shuts out the others for good.
 - If the clocks were wrongly set ahead and are put back, true readings are skipped as older, and the
   rate goes to the safe rate. To recover, stop the program and delete `latest_reading` from
   command.json. The trim is kept, and the next reading counts as the first ever used.
@@ -66,11 +74,16 @@
 - A reading may begin with a byte order mark, and its values may have a plus sign or an exponent.
 - Symbolic links, pipes and files of over 4,096 bytes are skipped.
 - A file that can't be read within 2 seconds is skipped, and a step can be late by that time.
+- A good reading whose one read fails, as under a lease, isn't tried again until its file changes or
+  the folder is looked through.
 - A missing drop folder doesn't end the program. It's logged, and tried again at each step. One that
   doesn't answer in 2 seconds counts as missing, unless it's being listed. A disk that hangs just as
   the program or the watch starts can still stall the program.
 - A look through the whole folder goes from the last name to the first. One also follows a flood of
   more files than Linux will report, and a reading that lands in that flood waits for its turn.
+- A flood of changes to old files, as from `chmod -R`, can delay a new reading by a minute for each
+  half a million.
+- A look holds every name in memory, which takes about 100 MB for each million files.
 
 ### The dose and the trim
 - With no flow, the rate goes to the pump's minimum, which only stops the pump if it's 0.
@@ -84,7 +97,9 @@
 
 ### Which skipped files are logged
 - A half-written file is logged when it's closed, renamed in or found in a look through the folder,
-  and not at each write.
+  and not at each write. So one that's delivered by a hard link isn't logged as it lands.
+- A reading that's accepted while writes fail, and goes stale before they work again, is never
+  logged as skipped.
 - A reading that's noticed twice running, with the same name and contents, is logged once, unless it
   came too early the first time and is accepted the second.
 - Old readings that are found in a look through the folder get one line between them.
@@ -98,6 +113,7 @@
   line, if it's unreadable or too large.
 
 ### The log
+- A log whose disk hangs holds the pump at its rate until the write ends.
 - "watching for readings" is only logged once the first listing has ended, though readings that land
   meanwhile are used.
 - Once a line is dropped, so are the rest until the reader has caught up, and then one line says how
