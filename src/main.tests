@@ -1549,3 +1549,133 @@ test "it matches a plain model" (events: Events, room: TrimRoom, ceiling: Ceilin
     }
   })
 }
+
+fn link(target: Path, at: Path) {
+  main_host().run_function(() => file_details.make_symlink(target, at) catch e { panic("{e}") })
+}
+
+const brisk = plant + " --gain 0.1 --step-every 100ms"
+
+test "a drop folder that's missing at the start is watched once it's made" with scenarios {
+  at_plant(() => {
+    main_host().run_function(() => io.remove_tree("drop") catch e { panic("{e}") })
+    leave_stale_pump_at(50)
+    process = start_command(brisk)
+    expect [next_change(), next_change()] == [-10, -10] and rate_after(1s) == 30
+    expect times_logged(process, "can't watch for readings") == 1
+    expect times_logged(process, "watching for readings") == 0
+
+    drop("first", calling_for(38))
+    expect rate_after(1s) == 38 and times_logged(process, "watching for readings") == 1
+  })
+}
+
+test "a link to the drop folder may be pointed at another" with scenarios {
+  at_plant(() => {
+    write_file("a/.keep", "")
+    link("a", "current")
+    process = start(brisk.replace("--readings drop", "--readings current"))
+    write_file("a/first", calling_for(35))
+    expect rate_after(1s) == 35
+
+    write_file("b/second", calling_for(38))
+    link("b", "next")
+    rename("next", "current")
+    expect rate_after(1s) == 38
+
+    logged = process.stderr()
+    write_file("a/third", calling_for(45))
+    expect rate_after(1s) == 38 and process.stderr() == logged
+  })
+}
+
+test "it won't start if the pump's folder is a link to the drop folder" with scenarios {
+  at_plant(() => {
+    link("drop", "linked")
+    result = run_command(brisk.replace("--pump pump", "--pump linked"))
+    expect result.exit_code == 2 and result.stderr.contains("must be different folders")
+    main_host().run_function(() => {
+      expect (io.list_names("drop") catch e { panic("{e}") }) == [".keep"]
+    })
+  })
+}
+
+test "of two readings with the same date, the first is used" with scenarios {
+  at_plant(() => {
+    process = start(plant + " --gain 0.1 --step-every 2s")
+    (first, second) = (calling_for(35), calling_for(38))
+    drop("first", first)
+    expect rate_after(100ms) == 30 and times_logged(process, "reading accepted") == 1
+    drop("second", second)
+    expect rate_after(1s) == 35 and times_logged(process, "no newer") == 1
+  })
+}
+
+test "a file that's too large warns once through renames, and again in a new run" with scenarios {
+  at_plant(() => {
+    first = start(brisk)
+    drop("large", "x".repeat(5000))
+    wait(1s)
+    expect times_logged(first, "too large") == 1
+
+    rename("drop/large", "drop/renamed")
+    wait(1s)
+    drop(".another", "x".repeat(5000))
+    rename("drop/.another", "drop/renamed")
+    wait(1s)
+    expect times_logged(first, "reading skipped") == 1
+
+    second = restart(first, brisk)
+    expect times_logged(second, "too large") == 1 and times_logged(second, "reading skipped") == 1
+  })
+}
+
+test "a value may have a sign, an exponent or spare zeros, but no fourth decimal" with scenarios {
+  at_plant(() => {
+    process = start(brisk)
+    for (oxygen, expected) in [("+35", 35), ("3.8e1", 38), ("36.0000", 36), ("37.0001", 36)] {
+      body = "time={Clock.now()}\noxygen_ppb={oxygen}\nresidual_ppm=30\nflow_m3h=60\n"
+      drop(oxygen, samples.sealed(body))
+      expect rate_after(1s) == Rate(expected)
+    }
+
+    expect times_logged(process, "reading skipped") == 1
+    expect times_logged(process, `"file":"37.0001","reason":"a value isn't a number`) == 1
+  })
+}
+
+test "a rate below a new minimum is raised to it, but only if one step reaches" with scenarios {
+  at_plant(() => {
+    arguments = brisk.replace("--min-rate 5", "--min-rate 20")
+    leave_pump_at(9.9)
+    left = saved_text()
+    expect run_command(arguments)
+      == refusal("the pump is at 9.9, and reaching its limits takes a --max-step of 10.1")
+    expect saved_text() == left
+
+    leave_pump_at(12)
+    _ = start_command(arguments)
+    expect next_change() == 8
+  })
+}
+
+test "deleting latest_reading recovers from a clock that was ahead" with scenarios {
+  at_plant(() => {
+    arguments = brisk.replace("--max-step 10", "--max-step 200") + " --trim-limit 2"
+    tomorrow = Clock.now() + 24h
+    leave_command(Command {
+      strokes_per_minute: 30,
+      latest_reading: tomorrow,
+      received_at: tomorrow,
+      trim_mg_l: 0.1,
+    })
+
+    process = start(arguments)
+    expect report(28, Clock.now()) == (30, 0.1) and times_logged(process, "no newer") == 1
+
+    stop(process, is_killed: false)
+    leave_command(Command { ..saved_command(), latest_reading: none })
+    _ = start(arguments)
+    expect rate_and_trim() == (50, 0.1)
+  })
+}
