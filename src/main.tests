@@ -44,8 +44,30 @@ fn rate_after(time: Duration) -> Rate {
   rate()
 }
 
-fn leave_pump_at(rate: Rate) {
-  write_file("pump/command.json", "\{\"strokes_per_minute\":{rate}}")
+fn leave_command(command: Command) { write_file("pump/command.json", json.encode(command)) }
+
+// Returns a command whose readings stopped an hour ago.
+fn stale_command(rate: Rate) -> Command {
+  long_ago = Clock.now() - 1h
+  Command { strokes_per_minute: rate, latest_reading: long_ago, received_at: long_ago }
+}
+
+// Drops a reading, which is dated now by default, and returns the rate and the trim after its step.
+fn report(
+  oxygen: Measure,
+  residual: Measure,
+  dated: Moment? = none,
+  flow: Measure = 60,
+) -> (Rate, Billionths) {
+  taken_at = dated else Clock.now()
+  drop("{taken_at.micros()}", samples.file(taken_at, oxygen, residual, flow))
+  wait(5s)
+  rate_and_trim()
+}
+
+fn stop(process: HostProcess, is_killed: Bool) {
+  process.signal(if is_killed { :kill } else { :term })
+  expect process.wait_for_exit(1s) is not none
 }
 
 fn calling_for(rate: Measure, age: Duration = 0s) -> Text {
@@ -56,6 +78,18 @@ fn drop(name: Str, contents: Str) { write_file("drop/{name}", contents) }
 
 fn chmod(path: Path, mode: Int) {
   main_host().run_function(() => file_details.chmod(path, mode) catch e { panic("{e}") })
+}
+
+fn rename(from: Path, to: Path) {
+  main_host().run_function(() => io.rename(from, to, durable: false) catch e { panic("{e}") })
+}
+
+fn link(target: Path, at: Path) {
+  main_host().run_function(() => file_details.make_symlink(target, at) catch e { panic("{e}") })
+}
+
+fn remove_tree(path: Path) {
+  main_host().run_function(() => io.remove_tree(path) catch e { panic("{e}") })
 }
 
 fn times_logged(process: HostProcess, text: Str) -> Int { process.stderr().count(text) }
@@ -75,7 +109,7 @@ test "a new pump starts at the safe rate, and a signal leaves it there" with sce
 
 test "with no readings, the rate moves to the safe rate a step at a time" with scenarios {
   at_plant(() => {
-    leave_pump_at(55)
+    leave_command(Command { strokes_per_minute: 55 })
     process = start()
     expect [rate(), rate_after(5s), rate_after(5s), rate_after(5s)] == [55, 45, 35, 30]
     expect rate_after(10m) == 30
@@ -87,7 +121,7 @@ test "with no readings, the rate moves to the safe rate a step at a time" with s
 
 test "steps don't pile up while the command can't be written" with scenarios {
   at_plant(() => {
-    leave_pump_at(100)
+    leave_command(Command { strokes_per_minute: 100 })
     process = start()
     set_disk_fault(:full)
     expect rate_after(30s) == 100 and times_logged(process, "can't write the command") == 6
@@ -116,7 +150,7 @@ test "deleting the lock file doesn't let a second copy in" with scenarios {
 // Puts a new folder in place of the pump's, with the same command, as a restore or a move would.
 fn replace_pump_folder() {
   command = saved_text()
-  main_host().run_function(() => io.remove_tree("pump") catch e { panic("{e}") })
+  remove_tree("pump")
   write_file("pump/command.json", command)
 }
 
@@ -174,7 +208,7 @@ test "a copy stops if the pump's new folder has a rate that it didn't write" wit
   at_plant(() => {
     process = start()
     replace_pump_folder()
-    leave_pump_at(90)
+    leave_command(Command { strokes_per_minute: 90 })
     drop("low", calling_for(0))
     expect rate_after(10s) == 90 and process.exit_code() == 1
   })
@@ -201,7 +235,7 @@ test "it won't start without the pump's folder" with scenarios {
 
 test "it won't start if one step can't reach the limits" with scenarios {
   at_plant(() => {
-    leave_pump_at(140)
+    leave_command(Command { strokes_per_minute: 140 })
     expect run_command(plant)
       == refusal("the pump is at 140.0, and reaching its limits takes a --max-step of 20.0")
     expect rate() == 140
@@ -445,10 +479,6 @@ test "of the files that are gone before they're read, one warns between readings
   })
 }
 
-fn rename(from: Path, to: Path) {
-  main_host().run_function(() => io.rename(from, to, durable: false) catch e { panic("{e}") })
-}
-
 type LogSize = Int where 1 <= it <= 6000
 
 // The ways that another program might keep the log in the drop folder.
@@ -550,7 +580,7 @@ test "while the drop folder is gone the rate goes safe, and its return is notice
     drop("first", calling_for(38))
     expect rate_after(5s) == 38
 
-    main_host().run_function(() => io.remove_tree("drop") catch e { panic("{e}") })
+    remove_tree("drop")
     expect rate_after(6m) == 30 and times_logged(process, "can't watch for readings") == 1
 
     drop("second", calling_for(35))
@@ -613,7 +643,7 @@ test "setting the clock back doesn't put off the stale timeout" with scenarios {
 
 test "a restart doesn't halt the move to the safe rate if an analyzer runs fast" with scenarios {
   at_plant(() => {
-    leave_pump_at(70)
+    leave_command(Command { strokes_per_minute: 70 })
     drop("fast", calling_for(70, -4m))
     process = start()
     expect rate_after(305s) == 50
@@ -639,24 +669,10 @@ test "restarts don't put off the stale timeout after the clock is set back" with
   })
 }
 
-fn leave_stale_pump_at(rate: Rate) {
-  long_ago = Clock.now() - 1h
-  leave_command(Command {
-    strokes_per_minute: rate,
-    latest_reading: long_ago,
-    received_at: long_ago,
-  })
-}
-
-fn stop(process: HostProcess, is_killed: Bool) {
-  process.signal(if is_killed { :kill } else { :term })
-  expect process.wait_for_exit(1s) is not none
-}
-
 test "quick restarts don't put off the move to the safe rate, or speed it up" with scenarios {
   (runs, seconds, is_killed) = each((8, 4, false), (32, 1, true))
   at_plant(() => {
-    leave_stale_pump_at(120)
+    leave_command(stale_command(120))
     var before = rate(), changed_at = Clock.now()
     for _ in 0..runs {
       process = start_command(plant)
@@ -691,7 +707,7 @@ test "good readings are used in runs that are shorter than a step" with scenario
 test "a reading that's there at the start comes before the safe rate" with scenarios {
   has_run_before = each(false, true)
   at_plant(() => {
-    leave_stale_pump_at(80)
+    leave_command(stale_command(80))
     if has_run_before {
       stop(start(), is_killed: false)
       wait(1m)
@@ -706,7 +722,7 @@ test "a reading that's there at the start comes before the safe rate" with scena
 
 // Runs until the pump has stepped from 80 to 70, and a second more.
 fn stop_after_a_step() {
-  leave_stale_pump_at(80)
+  leave_command(stale_command(80))
   process = start()
   expect rate_after(5s) == 70
   stop(process, is_killed: true)
@@ -732,7 +748,7 @@ test "if the last step may have been just now, a run begins with a whole wait" w
     match doubt {
       :no_time => scenarios.remove_file("pump/.last-step.json")
       :damaged_time => write_file("pump/.last-step.json", "\{")
-      :other_command => leave_pump_at(70)
+      :other_command => leave_command(Command { strokes_per_minute: 70 })
       :clock_set_back => move_clock(-24h)
       :new_limits => arguments = plant.replace("--max-rate 120", "--max-rate 65")
     }
@@ -749,7 +765,7 @@ test "if the last step may have been just now, a run begins with a whole wait" w
 // The pump may have seen a step that a power cut then undid, along with its time.
 test "no step comes sooner than a whole wait after the machine starts" with scenarios {
   at_plant(() => {
-    leave_pump_at(80)
+    leave_command(Command { strokes_per_minute: 80 })
     write_file(
       "pump/.last-step.json",
       "\{\"command\":{saved_text()},\"at\":\"{Clock.now() - 1h}\"}",
@@ -762,7 +778,7 @@ test "no step comes sooner than a whole wait after the machine starts" with scen
 
 test "a file that hangs doesn't use up every short run" with scenarios {
   at_plant(() => {
-    leave_stale_pump_at(80)
+    leave_command(stale_command(80))
     drop("hung", "junk")
     set_disk_fault(:stalled("drop/hung"))
     for _ in 0..12 { stop(start(), is_killed: true) }
@@ -782,7 +798,7 @@ test "a file that's slow to answer at the start is still read" with scenarios {
 
 test "steps go on if their time can't be saved" with scenarios {
   at_plant(() => {
-    leave_stale_pump_at(50)
+    leave_command(stale_command(50))
     write_file("pump/.last-step.json/in the way", "")
     process = start()
     expect [rate_after(5s), rate_after(5s), rate_after(1m)] == [40, 30, 30]
@@ -797,7 +813,7 @@ type Runs = List<Run> where it.size <= 8
 // The pump is on its way down to the safe rate, so every step shows.
 test "however it's restarted, no step is early or late" (runs: Runs) with scenarios {
   at_plant(() => {
-    leave_stale_pump_at(120)
+    leave_command(stale_command(120))
     arguments = plant.replace("--max-step 10", "--max-step 1") + " --step-every 1s"
     var before = rate(), changed_at = Clock.now(), waits_from: Moment? = none
     for run in runs {
@@ -826,7 +842,7 @@ test "however it's restarted, no step is early or late" (runs: Runs) with scenar
 
 test "a steady stream of bad files doesn't delay a step" with scenarios {
   at_plant(() => {
-    leave_pump_at(70)
+    leave_command(Command { strokes_per_minute: 70 })
     _ = start()
     for expected in [60, 50, 40, 30] {
       for i in 0..10 {
@@ -841,7 +857,7 @@ test "a steady stream of bad files doesn't delay a step" with scenarios {
 
 test "steps and new readings don't wait for a long listing to be read" with scenarios {
   at_plant(() => {
-    leave_pump_at(40)
+    leave_command(Command { strokes_per_minute: 40 })
     for i in 0..300 { drop("old{i}", calling_for(100, 1h)) }
     process = start_command(plant + " --step-every 20ms")
     expect rate_after(100ms) == 30
@@ -881,7 +897,7 @@ test "whenever a reading lands, the next step uses it" (
   delay: Millis,
 ) with scenarios {
   at_plant(() => {
-    leave_pump_at(100)
+    leave_command(Command { strokes_per_minute: 100 })
     for i in 0..old_files { drop("old{i}", calling_for(100, 24h)) }
     _ = start_command(plant + " --step-every 100ms")
     for _ in 0..steps { expect next_change() == -10 }
@@ -897,7 +913,7 @@ type Troubles = List<Trouble> where it.size <= 10
 
 test "nothing in the drop folder stops the steps, or the stop" (troubles: Troubles) with scenarios {
   at_plant(() => {
-    leave_pump_at(120)
+    leave_command(Command { strokes_per_minute: 120 })
     arguments = plant.replace("--max-step 10", "--max-step 1")
     var process = start_command(arguments)
     wait(1s)
@@ -956,7 +972,7 @@ test "a command that couldn't be written is still sent once its reading is stale
 
 test "once the pump's disk stops hanging, steps carry on within the cap" with scenarios {
   at_plant(() => {
-    leave_pump_at(70)
+    leave_command(Command { strokes_per_minute: 70 })
     _ = start()
     set_disk_fault(:stalled("pump"))
     expect rate_after(10m) == 70
@@ -970,15 +986,6 @@ test "once the pump's disk stops hanging, steps carry on within the cap" with sc
 const trimmed =
   plant.replace("--max-step 10", "--max-step 200") + " --gain 0.1 --stale-after 2h --trim-limit 2"
 
-// Drops a reading, and returns the rate and the trim after its step.
-fn report(residual: Measure, taken_at: Moment, flow: Measure = 60) -> (Rate, Billionths) {
-  drop("{taken_at.micros()}", samples.file(taken_at, 20, residual, flow))
-  wait(5s)
-  rate_and_trim()
-}
-
-fn leave_command(command: Command) { write_file("pump/command.json", json.encode(command)) }
-
 test "a saved trim is cut to the limit without moving the rate, and then dosed" with scenarios {
   (saved, kept, expected) = each(
     (Billionths(0.05), Billionths(0.05), Rate(25)),
@@ -990,7 +997,7 @@ test "a saved trim is cut to the limit without moving the rate, and then dosed" 
     leave_command(Command { strokes_per_minute: 41, trim_mg_l: saved })
     _ = start(trimmed.replace("--trim-limit 2", "--trim-limit 0.1"))
     expect rate_and_trim() == (41, kept)
-    expect report(30, Clock.now()) == (expected, kept)
+    expect report(20, 30) == (expected, kept)
   })
 }
 
@@ -1008,10 +1015,10 @@ test "a step doses with the trim as it stood, and then learns from the gap" with
   at_plant(() => {
     began = Clock.now()
     _ = start(trimmed)
-    expect report(28, began - 90m) == (40, 0)
-    expect report(28, began - 60m) == (40, 0.01)
-    expect report(28, began - 30m) == (41, 0.02)
-    expect report(31, began) == (12, 0.015)
+    expect report(20, 28, began - 90m) == (40, 0)
+    expect report(20, 28, began - 60m) == (40, 0.01)
+    expect report(20, 28, began - 30m) == (41, 0.02)
+    expect report(20, 31, began) == (12, 0.015)
   })
 }
 
@@ -1020,7 +1027,7 @@ test "without --trim-limit there's no trim" with scenarios {
     began = Clock.now()
     process = start(trimmed.replace(" --trim-limit 2", ""))
     for (residual, age, expected) in [(28, 90m, 40), (28, 60m, 40), (28, 30m, 40), (31, 0m, 10)] {
-      expect report(Measure(residual), began - age) == (Rate(expected), 0)
+      expect report(20, Measure(residual), began - age) == (Rate(expected), 0)
       expect not saved_text().contains("trim_mg_l") and limit_warnings(process).is_empty()
     }
   })
@@ -1030,11 +1037,11 @@ test "the trim doesn't rise while the cap holds the rate down" with scenarios {
   at_plant(() => {
     began = Clock.now()
     _ = start(trimmed.replace("--max-step 200", "--max-step 10"))
-    expect report(25, began - 90m) == (40, 0)
-    expect report(25, began - 84m) == (50, 0)
-    expect report(25, began - 78m) == (60, 0)
-    expect report(25, began - 72m) == (70, 0.005)
-    expect report(25, began - 66m) == (70.5, 0.01)
+    expect report(20, 25, began - 90m) == (40, 0)
+    expect report(20, 25, began - 84m) == (50, 0)
+    expect report(20, 25, began - 78m) == (60, 0)
+    expect report(20, 25, began - 72m) == (70, 0.005)
+    expect report(20, 25, began - 66m) == (70.5, 0.01)
   })
 }
 
@@ -1043,10 +1050,10 @@ test "while the cap holds the rate up, the trim may rise but doesn't fall" with 
     began = Clock.now()
     leave_command(Command { strokes_per_minute: 50, latest_reading: began - 90m })
     _ = start(trimmed.replace("--max-step 200", "--max-step 10"))
-    expect report(29.5, began - 78m) == (40, 0.001)
-    expect report(31, began - 72m) == (30, 0.001)
-    expect report(31, began - 66m) == (20, 0.001)
-    expect report(31, began - 60m) == (10.1, 0)
+    expect report(20, 29.5, began - 78m) == (40, 0.001)
+    expect report(20, 31, began - 72m) == (30, 0.001)
+    expect report(20, 31, began - 66m) == (20, 0.001)
+    expect report(20, 31, began - 60m) == (10.1, 0)
   })
 }
 
@@ -1055,9 +1062,9 @@ test "the trim doesn't rise at the pump's maximum, or fall at its minimum" with 
     began = Clock.now()
     leave_command(Command { strokes_per_minute: 120, latest_reading: began - 90m, trim_mg_l: 1.5 })
     _ = start(trimmed)
-    expect report(29, began - 60m) == (120, 1.5)
-    expect report(32, began - 30m) == (120, 1.49)
-    expect report(50, began) == (5, 1.49)
+    expect report(20, 29, began - 60m) == (120, 1.5)
+    expect report(20, 32, began - 30m) == (120, 1.49)
+    expect report(20, 50, began) == (5, 1.49)
   })
 }
 
@@ -1065,9 +1072,9 @@ test "nor does it when a reading calls for exactly the pump's limit" with scenar
   at_plant(() => {
     began = Clock.now()
     _ = start(trimmed)
-    expect report(30, began - 90m) == (20, 0)
-    expect report(20, began - 60m) == (120, 0)
-    expect report(31.5, began - 30m) == (5, 0)
+    expect report(20, 30, began - 90m) == (20, 0)
+    expect report(20, 20, began - 60m) == (120, 0)
+    expect report(20, 31.5, began - 30m) == (5, 0)
   })
 }
 
@@ -1075,9 +1082,9 @@ test "an idle reading teaches nothing, but the next one's hours count from it" w
   at_plant(() => {
     began = Clock.now()
     _ = start(trimmed + " --idle-flow 10")
-    expect report(28, began - 90m) == (40, 0)
-    expect report(28, began - 60m, flow: 10) == (6.7, 0)
-    expect report(28, began - 30m) == (40, 0.01)
+    expect report(20, 28, began - 90m) == (40, 0)
+    expect report(20, 28, began - 60m, flow: 10) == (6.7, 0)
+    expect report(20, 28, began - 30m) == (40, 0.01)
   })
 }
 
@@ -1085,9 +1092,9 @@ test "by default, only no flow at all is idle" with scenarios {
   at_plant(() => {
     began = Clock.now()
     _ = start(trimmed)
-    expect report(28, began - 90m) == (40, 0)
-    expect report(28, began - 60m, flow: 0) == (5, 0)
-    expect report(28, began - 30m, flow: 0.001) == (5, 0.01)
+    expect report(20, 28, began - 90m) == (40, 0)
+    expect report(20, 28, began - 60m, flow: 0) == (5, 0)
+    expect report(20, 28, began - 30m, flow: 0.001) == (5, 0.01)
   })
 }
 
@@ -1096,13 +1103,13 @@ test "a skipped reading counts for nothing, and a long silence teaches nothing" 
   at_plant(() => {
     began = Clock.now()
     _ = start(trimmed)
-    expect report(28, began - 110m) == (40, 0)
-    expect report(28, began - 80m) == (40, 0.01)
-    expect report(10, began - 85m) == (40, 0.01)
+    expect report(20, 28, began - 110m) == (40, 0)
+    expect report(20, 28, began - 80m) == (40, 0.01)
+    expect report(20, 10, began - 85m) == (40, 0.01)
     drop("altered", samples.file(began - 50m, 20, 11, 60).replace("ppm=11", "ppm=10"))
     wait(5s)
     expect rate_and_trim() == (40, 0.01)
-    expect report(28, began + ahead) == (41, expected)
+    expect report(20, 28, began + ahead) == (41, expected)
   })
 }
 
@@ -1110,10 +1117,10 @@ test "a reading that's replaced before its step counts for nothing" with scenari
   at_plant(() => {
     began = Clock.now()
     process = start(trimmed)
-    expect report(28, began - 90m) == (40, 0)
+    expect report(20, 28, began - 90m) == (40, 0)
     drop("replaced", samples.file(began - 60m, 20, 25, 60))
     wait(1s)
-    expect report(28, began - 30m) == (40, 0.02)
+    expect report(20, 28, began - 30m) == (40, 0.02)
     expect times_logged(process, "reading replaced before its step") == 1
   })
 }
@@ -1123,8 +1130,8 @@ test "a --trim-gain of 0 freezes the trim, which is still dosed" with scenarios 
     began = Clock.now()
     leave_command(Command { strokes_per_minute: 30, latest_reading: began - 90m, trim_mg_l: 0.5 })
     _ = start(trimmed + " --trim-gain 0")
-    expect report(28, began - 60m) == (90, 0.5)
-    expect report(31, began - 30m) == (60, 0.5)
+    expect report(20, 28, began - 60m) == (90, 0.5)
+    expect report(20, 31, began - 30m) == (60, 0.5)
   })
 }
 
@@ -1132,8 +1139,8 @@ test "a change is rounded to nine decimals, a half away from zero" with scenario
   at_plant(() => {
     began = Clock.now()
     _ = start(trimmed + " --trim-gain 0.001")
-    expect report(30.001, began - 90m) == (20, 0)
-    expect report(30.001, began - 90m + 9s) == (20, -0.000000003)
+    expect report(20, 30.001, began - 90m) == (20, 0)
+    expect report(20, 30.001, began - 90m + 9s) == (20, -0.000000003)
   })
 }
 
@@ -1153,11 +1160,11 @@ test "the trim stops at its limit, and only the reading that takes it there warn
   at_plant(() => {
     began = Clock.now()
     process = start(trimmed.replace("--trim-limit 2", "--trim-limit 0.015"))
-    expect report(28, began - 90m) == (40, 0)
-    expect report(28, began - 60m) == (40, 0.01) and limit_warnings(process).is_empty()
+    expect report(20, 28, began - 90m) == (40, 0)
+    expect report(20, 28, began - 60m) == (40, 0.01) and limit_warnings(process).is_empty()
     expect times_logged(process, `"rate":"40.0","trim":"0.010000000"}`) == 1
-    expect report(28, began - 30m) == (41, 0.015) and limit_warnings(process) == ["0.015000000"]
-    expect report(28, began) == (41.5, 0.015) and limit_warnings(process) == ["0.015000000"]
+    expect report(20, 28, began - 30m) == (41, 0.015) and limit_warnings(process) == ["0.015000000"]
+    expect report(20, 28, began) == (41.5, 0.015) and limit_warnings(process) == ["0.015000000"]
   })
 }
 
@@ -1165,41 +1172,40 @@ test "it warns again at the other limit, or once the trim has left and come back
   at_plant(() => {
     began = Clock.now()
     process = start(trimmed.replace("--trim-limit 2", "--trim-limit 0.005"))
-    expect report(28, began - 90m) == (40, 0)
-    expect report(28, began - 60m) == (40, 0.005)
-    expect report(31, began) == (10.5, -0.005)
-    expect report(29, began + 6m) == (29.5, -0.004)
-    expect report(31, began + 12m) == (9.6, -0.005)
+    expect report(20, 28, began - 90m) == (40, 0)
+    expect report(20, 28, began - 60m) == (40, 0.005)
+    expect report(20, 31, began) == (10.5, -0.005)
+    expect report(20, 29, began + 6m) == (29.5, -0.004)
+    expect report(20, 31, began + 12m) == (9.6, -0.005)
     expect limit_warnings(process) == ["0.005000000", "-0.005000000", "-0.005000000"]
   })
-}
-
-fn restart(process: HostProcess, arguments: Str) -> HostProcess {
-  process.signal(:kill)
-  start(arguments)
 }
 
 test "a restart carries on from the trim, and a limit of 0 clears it" with scenarios {
   at_plant(() => {
     began = Clock.now()
     var process = start(trimmed)
-    for age in [90m, 60m, 30m] { _ = report(28, began - age) }
+    for age in [90m, 60m, 30m] { _ = report(20, 28, began - age) }
 
-    process = restart(process, trimmed)
+    stop(process, is_killed: true)
+    process = start(trimmed)
     wait(20s)
     expect rate_and_trim() == (41, 0.02)
 
-    process = restart(process, trimmed.replace("--trim-limit 2", "--trim-limit 0.015"))
+    stop(process, is_killed: true)
+    process = start(trimmed.replace("--trim-limit 2", "--trim-limit 0.015"))
     expect rate_and_trim() == (41, 0.015)
-    expect report(30, began) == (21.5, 0.015)
+    expect report(20, 30, began) == (21.5, 0.015)
     expect limit_warnings(process).is_empty()
 
     hurried = trimmed.replace("--stale-after 2h", "--stale-after 2s --step-every 100ms")
-    process = restart(process, hurried)
+    stop(process, is_killed: true)
+    process = start(hurried)
     wait(2s)
     expect rate_and_trim() == (30, 0.015)
 
-    _ = restart(process, trimmed.replace("--trim-limit 2", "--trim-limit 0"))
+    stop(process, is_killed: true)
+    _ = start(trimmed.replace("--trim-limit 2", "--trim-limit 0"))
     expect not saved_text().contains("trim_mg_l")
   })
 }
@@ -1209,9 +1215,9 @@ test "a write that fails again and again teaches the trim once" with scenarios {
   at_plant(() => {
     began = Clock.now()
     process = start(trimmed)
-    expect report(28, began - 90m) == (40, 0)
+    expect report(20, 28, began - 90m) == (40, 0)
     set_disk_fault(:full)
-    expect report(28, began - 60m) == (40, 0)
+    expect report(20, 28, began - 60m) == (40, 0)
     wait(1m)
     if is_killed { process.signal(:kill) }
     set_disk_fault(:ok)
@@ -1249,7 +1255,7 @@ test "whatever fails, each reading that's used teaches the trim once" with scena
     }
 
     // The faults have moved the steps off their beat, so this one may still be being written.
-    _ = report(28, first + 30m)
+    _ = report(20, 28, first + 30m)
     wait(100ms)
     expect saved_command().trim_mg_l == 0.01
   })
@@ -1259,12 +1265,6 @@ test "whatever fails, each reading that's used teaches the trim once" with scena
 const unlimited = plant.replace("--max-step 10", "--max-step 200") + " --gain 0.1"
 const limited = unlimited + " --max-dose 0.8"
 
-// Drops a reading that's dated now, and returns the rate after its step.
-fn rate_for(oxygen: Measure, residual: Measure, flow: Measure = 60) -> Rate {
-  drop("latest", samples.file(Clock.now(), oxygen, residual, flow))
-  rate_after(5s)
-}
-
 fn dose_warnings(process: HostProcess) -> List<Text> {
   warnings(process, "dose is limited", "dose")
 }
@@ -1273,15 +1273,15 @@ test "--max-dose may be from 0.001 to 1000" with scenarios {
   (max_dose, expected) = each(("0.001", Rate(5)), ("1000", Rate(120)))
   at_plant(() => {
     process = start("{unlimited} --max-dose {max_dose}")
-    expect rate_for(400, 28) == expected and process.exit_code() is none
+    expect report(400, 28) == (expected, 0) and process.exit_code() is none
   })
 }
 
 test "a dose above the ceiling is cut to it, with a warning" with scenarios {
   at_plant(() => {
     process = start(limited)
-    expect rate_for(20, 28) == 40 and times_logged(process, `"level":"warn"`) == 0
-    expect rate_for(400, 28) == 80 and dose_warnings(process) == ["4.200000000"]
+    expect report(20, 28) == (40, 0) and times_logged(process, `"level":"warn"`) == 0
+    expect report(400, 28) == (80, 0) and dose_warnings(process) == ["4.200000000"]
     expect times_logged(process, `"wanted":"80.0","rate":"80.0"`) == 1
     expect saved_text().count("\":") == 3  // The command has only the rate and the two times.
   })
@@ -1290,7 +1290,8 @@ test "a dose above the ceiling is cut to it, with a warning" with scenarios {
 test "without --max-dose there's no ceiling" with scenarios {
   at_plant(() => {
     process = start(unlimited)
-    expect [rate_for(20, 28), rate_for(400, 28)] == [40, 120] and dose_warnings(process).is_empty()
+    expect [report(20, 28), report(400, 28)] == [(40, 0), (120, 0)]
+    expect dose_warnings(process).is_empty()
     expect times_logged(process, `"wanted":"420.0","rate":"120.0"`) == 1
   })
 }
@@ -1298,25 +1299,25 @@ test "without --max-dose there's no ceiling" with scenarios {
 test "a dose of exactly the ceiling isn't cut" with scenarios {
   at_plant(() => {
     process = start(limited)
-    expect rate_for(80, 30) == 80 and dose_warnings(process).is_empty()
-    expect rate_for(80.001, 30) == 80 and dose_warnings(process) == ["0.800010000"]
+    expect report(80, 30) == (80, 0) and dose_warnings(process).is_empty()
+    expect report(80.001, 30) == (80, 0) and dose_warnings(process) == ["0.800010000"]
   })
 }
 
 test "the rate for a dose that's cut follows the flow" with scenarios {
   at_plant(() => {
     process = start(limited)
-    expect [rate_for(400, 30, flow: 15), rate_for(400, 30, flow: 45)] == [20, 60]
+    expect [report(400, 30, flow: 15), report(400, 30, flow: 45)] == [(20, 0), (60, 0)]
     expect dose_warnings(process) == ["4.000000000", "4.000000000"]
-    expect rate_for(400, 30, flow: 0) == 5 and dose_warnings(process).size == 3
+    expect report(400, 30, flow: 0) == (5, 0) and dose_warnings(process).size == 3
   })
 }
 
 test "the gap counts toward the ceiling, either way" with scenarios {
   at_plant(() => {
     process = start(limited)
-    expect rate_for(0, 10) == 80 and dose_warnings(process) == ["2.000000000"]
-    expect rate_for(100, 35) == 50 and dose_warnings(process) == ["2.000000000"]
+    expect report(0, 10) == (80, 0) and dose_warnings(process) == ["2.000000000"]
+    expect report(100, 35) == (50, 0) and dose_warnings(process) == ["2.000000000"]
   })
 }
 
@@ -1328,7 +1329,8 @@ test "the trim counts toward the ceiling, either way" with scenarios {
   at_plant(() => {
     leave_command(Command { strokes_per_minute: 30, trim_mg_l })
     process = start(limited + " --trim-limit 2 --trim-gain 0")
-    expect rate_for(oxygen, 30) == expected and dose_warnings(process).join(" ") == warned
+    expect report(oxygen, 30) == (expected, trim_mg_l)
+    expect dose_warnings(process).join(" ") == warned
   })
 }
 
@@ -1344,7 +1346,7 @@ test "the ceiling doesn't touch the safe rate" with scenarios {
 test "the cap and the pump's minimum outrank the ceiling" with scenarios {
   at_plant(() => {
     _ = start(plant + " --max-dose 0.01")
-    expect List.filled_by(4, _ => rate_for(400, 30)) == [20, 10, 5, 5]
+    expect List.filled_by(4, _ => report(400, 30)) == [(20, 0), (10, 0), (5, 0), (5, 0)]
   })
 }
 
@@ -1353,7 +1355,7 @@ test "a reading that's skipped or replaced doesn't warn of its dose" with scenar
     process = start(limited)
     drop("replaced", calling_for(400))
     wait(1s)
-    expect rate_for(20, 28) == 40
+    expect report(20, 28) == (40, 0)
     drop("older", calling_for(400, 1m))
     drop("altered", calling_for(400).replace("ppb=400", "ppb=401"))
     expect rate_after(5s) == 40 and dose_warnings(process).is_empty()
@@ -1366,7 +1368,7 @@ test "a dose that's cut warns once, however many tries its command takes" with s
   at_plant(() => {
     process = start(limited)
     set_disk_fault(:full)
-    expect [rate_for(400, 30), rate_after(20s)] == [30, 30]
+    expect report(400, 30) == (30, 0) and rate_after(20s) == 30
     set_disk_fault(:ok)
     expect rate_after(20s) == 80 and dose_warnings(process) == ["4.000000000"]
   })
@@ -1377,10 +1379,10 @@ test "the trim doesn't rise while the dose is at its ceiling" with scenarios {
   at_plant(() => {
     began = Clock.now()
     _ = start(trimmed + " --max-dose 0.8")
-    expect report(10, began - 90m) == (80, 0)
-    expect report(10, began - 60m) == (80, 0)
-    expect report(24, began - 30m) == (80, 0)
-    expect report(24.001, began) == (80, 0.029995)
+    expect report(20, 10, began - 90m) == (80, 0)
+    expect report(20, 10, began - 60m) == (80, 0)
+    expect report(20, 24, began - 30m) == (80, 0)
+    expect report(20, 24.001, began) == (80, 0.029995)
   })
 }
 
@@ -1389,27 +1391,16 @@ test "a trim that holds the dose at its ceiling may fall, but doesn't rise" with
     began = Clock.now()
     leave_command(Command { strokes_per_minute: 80, latest_reading: began - 90m, trim_mg_l: 1.5 })
     process = start(trimmed + " --max-dose 0.8")
-    expect report(29, began - 60m) == (80, 1.5)
-    expect report(32, began - 30m) == (80, 1.49)
+    expect report(20, 29, began - 60m) == (80, 1.5)
+    expect report(20, 32, began - 30m) == (80, 1.49)
 
     // Each dose has the trim as it stood before its step.
     expect dose_warnings(process) == ["1.800000000", "1.500000000"]
   })
 }
 
+// With these, three minutes at a residual of 34 take 0.2 off the trim, if the reading teaches.
 const quick_to_learn = unlimited + " --trim-limit 2 --trim-gain 1"
-
-// Drops the same reading twice, dated three minutes apart, at a flow of 15 and a residual of 34.
-// If the second one teaches, the trim falls by 0.2.
-fn report_pair(oxygen: Measure) -> (Rate, Billionths) {
-  began = Clock.now()
-  for taken_at in [began - 3m, began] {
-    drop("{taken_at.micros()}", samples.file(taken_at, oxygen, 34, 15))
-    wait(5s)
-  }
-
-  rate_and_trim()
-}
 
 test "an air leak leaves the trim as it was" with scenarios {
   (trim_mg_l, afterward) =
@@ -1417,8 +1408,10 @@ test "an air leak leaves the trim as it was" with scenarios {
   at_plant(() => {
     leave_command(Command { strokes_per_minute: 30, trim_mg_l })
     _ = start(quick_to_learn + " --max-dose 1.5")
-    expect report_pair(1000) == (37.5, trim_mg_l)
-    expect rate_for(20, 30) == afterward
+    began = Clock.now()
+    _ = report(1000, 34, began - 3m, flow: 15)
+    expect report(1000, 34, began, flow: 15) == (37.5, trim_mg_l)
+    expect report(20, 30) == (afterward, trim_mg_l)
   })
 }
 
@@ -1434,7 +1427,9 @@ test "a reading teaches unless it's cut both with the trim and without it" with 
   at_plant(() => {
     leave_command(Command { strokes_per_minute: 30, trim_mg_l })
     _ = start(quick_to_learn + ceiling)
-    expect report_pair(oxygen) == expected
+    began = Clock.now()
+    _ = report(oxygen, 34, began - 3m, flow: 15)
+    expect report(oxygen, 34, began, flow: 15) == expected
   })
 }
 
@@ -1442,18 +1437,18 @@ test "the next reading's hours count from one that an air leak spoiled" with sce
   at_plant(() => {
     began = Clock.now()
     _ = start(trimmed + " --max-dose 0.8")
-    expect report(28, began - 90m) == (40, 0)
+    expect report(20, 28, began - 90m) == (40, 0)
     drop("leak", samples.file(began - 60m, 1000, 34, 60))
     expect rate_after(5s) == 80
-    expect report(28, began - 30m) == (40, 0.01)
+    expect report(20, 28, began - 30m) == (40, 0.01)
   })
 }
 
 // The residual is this many tenths of a ppm below its setpoint.
-type Gap = Int where -20 <= it <= 20
+type TenthsLow = Int where -20 <= it <= 20
 
 type Event =
-  | report(ppb: u8, gap: Gap, age_seconds: i8, is_whole: Bool, is_idle: Bool)
+  | report(ppb: u8, tenths_low: TenthsLow, age_seconds: i8, is_whole: Bool, is_idle: Bool)
   | silence(seconds: u8)
   | restart(is_power_cut: Bool)
 
@@ -1490,23 +1485,24 @@ test "it matches a plain model" (events: Events, room: TrimRoom, ceiling: Ceilin
     for index, event in events {
       var wanted: Int? = none, change = 0, seconds = 1, is_at_ceiling = false
       match event {
-        :report(ppb, gap, age, is_whole, is_idle) => {
+        :report(ppb, tenths_low, age, is_whole, is_idle) => {
           taken = now - Int(age)
-          residual = Measure(reading.Thousandths.units(30_000 - 100 * gap))
+          residual = Measure(reading.Thousandths.units(30_000 - 100 * tenths_low))
           flow = if is_idle { 30 } else { 60 }
           file = samples.file(began + taken * 1s, Measure(ppb), residual, Measure(flow))
           drop("{index}", if is_whole { file } else { file.first_bytes(Int(ppb) % file.size) })
           if is_whole and (latest is none or latest is some(used) and taken > used) {
-            uncut = max((Int(ppb) + 5 * gap) * 10_000_000 + learned, 0)
+            uncut = max((Int(ppb) + 5 * tenths_low) * 10_000_000 + learned, 0)
             per_liter = min(uncut, ceiling.billionths else uncut)
             if per_liter < uncut { warned.push("{Billionths.units(uncut)}") }
             is_at_ceiling = per_liter == ceiling.billionths
             wanted = (per_liter * flow + 30_000_000) / 60_000_000
-            is_suspect = per_liter < uncut and per_liter < (Int(ppb) + 5 * gap) * 10_000_000
+            is_suspect = per_liter < uncut and per_liter < (Int(ppb) + 5 * tenths_low) * 10_000_000
             if not (is_idle or is_suspect)
                 and latest is some(previous)
                 and taken - previous <= 200 {
-              change = gap.sign() * ((gap.abs() * 300_000_000 * (taken - previous) + 1800) / 3600)
+              size = (tenths_low.abs() * 300_000_000 * (taken - previous) + 1800) / 3600
+              change = tenths_low.sign() * size
             }
 
             latest = taken
@@ -1550,16 +1546,12 @@ test "it matches a plain model" (events: Events, room: TrimRoom, ceiling: Ceilin
   })
 }
 
-fn link(target: Path, at: Path) {
-  main_host().run_function(() => file_details.make_symlink(target, at) catch e { panic("{e}") })
-}
-
 const brisk = plant + " --gain 0.1 --step-every 100ms"
 
 test "a drop folder that's missing at the start is watched once it's made" with scenarios {
   at_plant(() => {
-    main_host().run_function(() => io.remove_tree("drop") catch e { panic("{e}") })
-    leave_stale_pump_at(50)
+    remove_tree("drop")
+    leave_command(stale_command(50))
     process = start_command(brisk)
     expect [next_change(), next_change()] == [-10, -10] and rate_after(1s) == 30
     expect times_logged(process, "can't watch for readings") == 1
@@ -1625,7 +1617,8 @@ test "a file that's too large warns once through renames, and again in a new run
     wait(1s)
     expect times_logged(first, "reading skipped") == 1
 
-    second = restart(first, brisk)
+    stop(first, is_killed: true)
+    second = start(brisk)
     expect times_logged(second, "too large") == 1 and times_logged(second, "reading skipped") == 1
   })
 }
@@ -1647,13 +1640,13 @@ test "a value may have a sign, an exponent or spare zeros, but no fourth decimal
 test "a rate below a new minimum is raised to it, but only if one step reaches" with scenarios {
   at_plant(() => {
     arguments = brisk.replace("--min-rate 5", "--min-rate 20")
-    leave_pump_at(9.9)
+    leave_command(Command { strokes_per_minute: 9.9 })
     left = saved_text()
     expect run_command(arguments)
       == refusal("the pump is at 9.9, and reaching its limits takes a --max-step of 10.1")
     expect saved_text() == left
 
-    leave_pump_at(12)
+    leave_command(Command { strokes_per_minute: 12 })
     _ = start_command(arguments)
     expect next_change() == 8
   })
@@ -1671,7 +1664,7 @@ test "deleting latest_reading recovers from a clock that was ahead" with scenari
     })
 
     process = start(arguments)
-    expect report(28, Clock.now()) == (30, 0.1) and times_logged(process, "no newer") == 1
+    expect report(20, 28) == (30, 0.1) and times_logged(process, "no newer") == 1
 
     stop(process, is_killed: false)
     leave_command(Command { ..saved_command(), latest_reading: none })
