@@ -12,20 +12,77 @@ import server/scenarios {
   start_command, wait, write_file,
 }
 
-// With these, a reading at 60 m³/h and the setpoint calls for one stroke a minute per ppb.
-const plant = "--readings drop --pump pump --setpoint 30 --ratio 10 --stroke-mg 10"
-  + " --min-rate 5 --max-rate 120 --safe-rate 30 --max-step 10"
+// The program's options, as they're typed. One that's none is left out, and so has its default.
+// With these values, a reading at 60 m³/h and the setpoint calls for one stroke a minute per ppb.
+data Flags {
+  readings: Text = "drop",
+  pump: Text = "pump",
+  setpoint: Text = "30",
+  stroke_mg: Text = "10",
+  min_rate: Text = "5",
+  max_rate: Text = "120",
+  safe_rate: Text = "30",
+  max_step: Text = "10",
+  ratio: Text? = "10",
+  gain: Text? = none,
+  step_every: Text? = none,
+  stale_after: Text? = none,
+  max_dose: Text? = none,
+  trim_limit: Text? = none,
+  trim_gain: Text? = none,
+  idle_flow: Text? = none,
+}
+
+fn Flags.line(self) -> Text {
+  flags: List<(Text, Text?)> = [
+    ("--readings", @readings),
+    ("--pump", @pump),
+    ("--setpoint", @setpoint),
+    ("--stroke-mg", @stroke_mg),
+    ("--min-rate", @min_rate),
+    ("--max-rate", @max_rate),
+    ("--safe-rate", @safe_rate),
+    ("--max-step", @max_step),
+    ("--ratio", @ratio),
+    ("--gain", @gain),
+    ("--step-every", @step_every),
+    ("--stale-after", @stale_after),
+    ("--max-dose", @max_dose),
+    ("--trim-limit", @trim_limit),
+    ("--trim-gain", @trim_gain),
+    ("--idle-flow", @idle_flow),
+  ]
+  flags.filter_map(((name, value)) => "{name} {try value}").join(" ")
+}
+
+const brisk = Flags { gain: "0.1", step_every: "100ms" }
+
+// With these, a reading at 60 m³/h calls for 100 strokes a minute for each mg/L of its dose.
+const unlimited = Flags { max_step: "200", gain: "0.1" }
+const limited = Flags { ..unlimited, max_dose: "0.8" }
+
+// With these, three minutes at a residual of 34 take 0.2 off the trim, if the reading teaches.
+const quick_to_learn = Flags { ..unlimited, trim_limit: "2", trim_gain: "1" }
+
+// With these, a reading with 20 ppb of oxygen at 60 m³/h calls for 20 strokes a minute, 10 more for
+// each ppm of gap, and 100 more for each mg/L of trim.
+const trimmed = Flags { max_step: "200", gain: "0.1", stale_after: "2h", trim_limit: "2" }
 
 fn at_plant(scene: fn()) {
   scenarios.run(main, autostart: false, files: [("drop/.keep", ""), ("pump/.keep", "")], scene)
 }
 
+// Starts the program, and returns at once.
+fn launch(flags: Flags = Flags {}) -> HostProcess { start_command(flags.line()) }
+
 // Starts the program, and waits a second so that the tests' waits end between its steps.
-fn start(arguments: Str = plant) -> HostProcess {
-  process = start_command(arguments)
+fn start(flags: Flags = Flags {}) -> HostProcess {
+  process = launch(flags)
   wait(1s)
   process
 }
+
+fn run_to_end(flags: Flags = Flags {}) -> CommandResult { run_command(flags.line()) }
 
 fn saved_text() -> Text {
   read_file("pump/command.json") else panic("there's no command")
@@ -132,10 +189,10 @@ test "steps don't pile up while the command can't be written" with scenarios {
 
 test "of two copies that start together, one runs" with scenarios {
   at_plant(() => {
-    copies = [start_command(plant), start_command(plant)]
+    copies = [launch(), launch()]
     wait(1s)
     expect copies.count(process => process.exit_code() is none) == 1
-    expect run_command(plant) == refusal("another copy is already commanding this pump")
+    expect run_to_end() == refusal("another copy is already commanding this pump")
   })
 }
 
@@ -143,7 +200,7 @@ test "deleting the lock file doesn't let a second copy in" with scenarios {
   at_plant(() => {
     _ = start()
     scenarios.remove_file("pump/.lock")
-    expect run_command(plant) == refusal("another copy is already commanding this pump")
+    expect run_to_end() == refusal("another copy is already commanding this pump")
   })
 }
 
@@ -158,7 +215,7 @@ test "a copy stops if another has taken over the pump's new folder" with scenari
   at_plant(() => {
     first = start()
     replace_pump_folder()
-    second = start_command(plant.replace("--readings drop", "--readings other"))
+    second = launch(Flags { readings: "other" })
     for i in 1..=3 {
       write_file("other/{i}", calling_for(100))
       wait(5.1s)
@@ -188,7 +245,7 @@ test "however many copies are started, the cap holds" (meddlings: Meddlings) wit
         :delete_lock => scenarios.remove_file("pump/.lock")
         :start_copy => {
           write_file("drop{index}/.keep", "")
-          copies.push((start_command(plant.replace("drop", "drop{index}")), "drop{index}"))
+          copies.push((launch(Flags { readings: "drop{index}" }), "drop{index}"))
         }
         :kill_newest => if copies.pop() is some((process, _)) { process.signal(:kill) }
         :raise => if copies.last() is some((_, folder)) {
@@ -222,13 +279,13 @@ test "a copy carries on in the pump's new folder, and locks it" with scenarios {
     if not keeps_command { scenarios.remove_file("pump/command.json") }
     drop("high", calling_for(100))
     expect rate_after(5s) == 40
-    expect run_command(plant) == refusal("another copy is already commanding this pump")
+    expect run_to_end() == refusal("another copy is already commanding this pump")
   })
 }
 
 test "it won't start without the pump's folder" with scenarios {
   at_plant(() => {
-    result = run_command(plant.replace("--pump pump", "--pump absent"))
+    result = run_to_end(Flags { pump: "absent" })
     expect result.exit_code == 1 and result.stderr.contains("no such file or folder")
   })
 }
@@ -236,11 +293,11 @@ test "it won't start without the pump's folder" with scenarios {
 test "it won't start if one step can't reach the limits" with scenarios {
   at_plant(() => {
     leave_command(Command { strokes_per_minute: 140 })
-    expect run_command(plant)
+    expect run_to_end()
       == refusal("the pump is at 140.0, and reaching its limits takes a --max-step of 20.0")
     expect rate() == 140
 
-    _ = start_command(plant.replace("--max-step 10", "--max-step 20"))
+    _ = launch(Flags { max_step: "20" })
     expect rate_after(1s) == 120
   })
 }
@@ -248,36 +305,36 @@ test "it won't start if one step can't reach the limits" with scenarios {
 test "it won't start from a damaged command" with scenarios {
   at_plant(() => {
     write_file("pump/command.json", "\{")
-    result = run_command(plant)
+    result = run_to_end()
     expect result.exit_code == 1 and result.stderr.contains("can't tell the pump's rate")
     expect read_file("pump/command.json") == "\{"
   })
 }
 
 test "settings that can't work are refused" with scenarios {
-  (good, bad) = each(
-    ("--safe-rate 30", "--safe-rate 121"),
-    ("--pump pump", "--pump drop"),
-    ("--min-rate 5", "--min-rate -1"),
-    ("--max-step 10", "--max-step 0"),
-    ("--stroke-mg 10", "--stroke-mg 0"),
-    ("--ratio 10", "--step-every 0s"),
-    ("--ratio 10", "--stale-after 5s"),
-    ("--ratio 10", "--max-dose 0"),
-    ("--ratio 10", "--max-dose -1"),
-    ("--ratio 10", "--max-dose 0.0001"),
-    ("--ratio 10", "--max-dose 1000.001"),
-    ("--ratio 10", "--trim-limit -1"),
-    ("--ratio 10", "--trim-limit 100.001"),
-    ("--ratio 10", "--trim-limit 0.0001"),
-    ("--ratio 10", "--trim-gain -0.001"),
-    ("--ratio 10", "--trim-gain 10.001"),
-    ("--ratio 10", "--idle-flow -0.001"),
-    ("--ratio 10", "--idle-flow 1000000.001"),
+  (flags, blamed) = each(
+    (Flags { safe_rate: "121" }, "--safe-rate"),
+    (Flags { pump: "drop" }, "--pump"),
+    (Flags { min_rate: "-1" }, "--min-rate"),
+    (Flags { max_step: "0" }, "--max-step"),
+    (Flags { stroke_mg: "0" }, "--stroke-mg"),
+    (Flags { step_every: "0s" }, "--step-every"),
+    (Flags { stale_after: "5s" }, "--stale-after"),
+    (Flags { max_dose: "0" }, "--max-dose"),
+    (Flags { max_dose: "-1" }, "--max-dose"),
+    (Flags { max_dose: "0.0001" }, "--max-dose"),
+    (Flags { max_dose: "1000.001" }, "--max-dose"),
+    (Flags { trim_limit: "-1" }, "--trim-limit"),
+    (Flags { trim_limit: "100.001" }, "--trim-limit"),
+    (Flags { trim_limit: "0.0001" }, "--trim-limit"),
+    (Flags { trim_gain: "-0.001" }, "--trim-gain"),
+    (Flags { trim_gain: "10.001" }, "--trim-gain"),
+    (Flags { idle_flow: "-0.001" }, "--idle-flow"),
+    (Flags { idle_flow: "1000000.001" }, "--idle-flow"),
   )
   at_plant(() => {
-    result = run_command(plant.replace(good, bad))
-    expect result.exit_code == 2 and result.stderr.contains(bad.cut(' ').0)
+    result = run_to_end(flags)
+    expect result.exit_code == 2 and result.stderr.contains(blamed)
     expect read_file("pump/command.json") is none
   })
 }
@@ -299,7 +356,7 @@ test "readings move the rate, within the cap and the limits" with scenarios {
 // This leaves --ratio, --gain and --step-every at their defaults.
 test "README's example gives its rate, and logs how it got there" with scenarios {
   at_plant(() => {
-    process = start_command(plant.replace(" --ratio 10", ""))
+    process = launch(Flags { ratio: none })
     wait(1s)
     taken_at = Clock.now()
     drop("first", samples.file(taken_at, 12.5, 28, 45))
@@ -321,17 +378,17 @@ test "README's example gives its rate, and logs how it got there" with scenarios
 
 // The reading has 50 ppb of oxygen and a residual of 29.5, in 500 liters a minute.
 test "each dosing option moves the rate" with scenarios {
-  (given, changed, expected) = each(
-    ("--setpoint 30", "--setpoint 30", Rate(37.5)),
-    ("--setpoint 30", "--setpoint 32", Rate(87.5)),
-    ("--setpoint 30", "--setpoint 29", Rate(12.5)),
-    ("--ratio 10", "--ratio 14", Rate(47.5)),
-    ("--ratio 10", "--ratio 10 --gain 2", Rate(75)),
-    ("--ratio 10", "--ratio 10 --gain 0", Rate(25)),
-    ("--stroke-mg 10", "--stroke-mg 25", Rate(15)),
+  (flags, expected) = each(
+    (Flags { setpoint: "30" }, Rate(37.5)),
+    (Flags { setpoint: "32" }, Rate(87.5)),
+    (Flags { setpoint: "29" }, Rate(12.5)),
+    (Flags { ratio: "14" }, Rate(47.5)),
+    (Flags { gain: "2" }, Rate(75)),
+    (Flags { gain: "0" }, Rate(25)),
+    (Flags { stroke_mg: "25" }, Rate(15)),
   )
   at_plant(() => {
-    _ = start_command(plant.replace("--max-step 10", "--max-step 100").replace(given, changed))
+    _ = launch(Flags { ..flags, max_step: "100" })
     drop("reading", samples.file(Clock.now(), 50, 29.5, 30))
     expect rate_after(6s) == expected
   })
@@ -416,7 +473,7 @@ test "a file may have 4,096 bytes, and no more" with scenarios {
 
 test "a file that's too large warns once, and a reading may then take its name" with scenarios {
   at_plant(() => {
-    process = start(plant + " --step-every 100ms")
+    process = start(Flags { step_every: "100ms" })
     for size in 5000..=5100 {
       drop("file", "x".repeat(size))
       wait(30ms)
@@ -512,7 +569,7 @@ test "however the log is kept in the drop folder, it comes to rest" (
       for i in 1..old_logs { drop("log{i}", "x".repeat(5000)) }
     }
 
-    process = start(plant + " --step-every 100ms")
+    process = start(Flags { step_every: "100ms" })
     for index, delivery in deliveries {
       drop("{index}", match delivery {
         :good => calling_for(40)
@@ -606,7 +663,7 @@ test "while the drop folder's disk hangs the rate goes safe, and then it recover
 
 test "whatever fails, the pump sees whole commands, each within a cap of the last" with scenarios {
   at_plant(() => {
-    main_host().start_service(plant)
+    main_host().start_service(Flags {}.line())
     wait(1s)
 
     // The readings pull both ways, so a step from a rate that the pump doesn't have would show.
@@ -675,7 +732,7 @@ test "quick restarts don't put off the move to the safe rate, or speed it up" wi
     leave_command(stale_command(120))
     var before = rate(), changed_at = Clock.now()
     for _ in 0..runs {
-      process = start_command(plant)
+      process = launch()
       for _ in 0..seconds * 10 {
         if rate_after(100ms) != before {
           expect before - rate() == 10 and Clock.now() - changed_at >= 4.9s
@@ -695,7 +752,7 @@ test "good readings are used in runs that are shorter than a step" with scenario
   at_plant(() => {
     for i in 0..5 {
       drop("{i}", calling_for(90))
-      process = start_command(plant)
+      process = launch()
       wait(4s)
       stop(process, is_killed: false)
     }
@@ -715,7 +772,7 @@ test "a reading that's there at the start comes before the safe rate" with scena
 
     for i in 0..20 { drop("old{i}", calling_for(0, 24h)) }
     drop("new", calling_for(110))
-    _ = start_command(plant)
+    _ = launch()
     expect next_change() == 10
   })
 }
@@ -732,7 +789,7 @@ test "after a long stop, one step is taken at once and no more are made up" with
   at_plant(() => {
     stop_after_a_step()
     wait(1h)
-    _ = start_command(plant)
+    _ = launch()
     expect [rate_after(100ms), rate_after(4.8s), rate_after(200ms)] == [60, 60, 50]
   })
 }
@@ -744,20 +801,20 @@ test "if the last step may have been just now, a run begins with a whole wait" w
   at_plant(() => {
     stop_after_a_step()
     wait(1m)
-    var arguments = plant
+    var flags = Flags {}
     match doubt {
       :no_time => scenarios.remove_file("pump/.last-step.json")
       :damaged_time => write_file("pump/.last-step.json", "\{")
       :other_command => leave_command(Command { strokes_per_minute: 70 })
       :clock_set_back => move_clock(-24h)
-      :new_limits => arguments = plant.replace("--max-rate 120", "--max-rate 65")
+      :new_limits => flags = Flags { max_rate: "65" }
     }
 
     // But the next run doesn't begin it again.
-    process = start(arguments)
+    process = start(flags)
     before = rate()
     stop(process, is_killed: true)
-    _ = start(arguments)
+    _ = start(flags)
     expect [rate_after(2.9s), rate_after(200ms)] == [before, before - 10]
   })
 }
@@ -771,7 +828,7 @@ test "no step comes sooner than a whole wait after the machine starts" with scen
       "\{\"command\":{saved_text()},\"at\":\"{Clock.now() - 1h}\"}",
     )
     wait(2s)
-    _ = start_command(plant)
+    _ = launch()
     expect [rate_after(2.9s), rate_after(200ms)] == [80, 70]
   })
 }
@@ -814,10 +871,10 @@ type Runs = List<Run> where it.size <= 8
 test "however it's restarted, no step is early or late" (runs: Runs) with scenarios {
   at_plant(() => {
     leave_command(stale_command(120))
-    arguments = plant.replace("--max-step 10", "--max-step 1") + " --step-every 1s"
+    flags = Flags { max_step: "1", step_every: "1s" }
     var before = rate(), changed_at = Clock.now(), waits_from: Moment? = none
     for run in runs {
-      process = start_command(arguments)
+      process = launch(flags)
       started = Clock.now()
       waits_from = waits_from else started
       for tick in 0..=run.up + run.down {
@@ -859,7 +916,7 @@ test "steps and new readings don't wait for a long listing to be read" with scen
   at_plant(() => {
     leave_command(Command { strokes_per_minute: 40 })
     for i in 0..300 { drop("old{i}", calling_for(100, 1h)) }
-    process = start_command(plant + " --step-every 20ms")
+    process = launch(Flags { step_every: "20ms" })
     expect rate_after(100ms) == 30
     drop("new", calling_for(35))
     expect rate_after(100ms) == 35 and times_logged(process, "old readings skipped") == 0
@@ -871,7 +928,7 @@ test "steps and new readings don't wait for a long listing to be read" with scen
 test "a reading that lands while old ones are looked through makes the next step" with scenarios {
   at_plant(() => {
     for i in 0..300 { drop("old{i}", calling_for(100, 24h)) }
-    process = start_command(plant + " --step-every 100ms")
+    process = launch(Flags { step_every: "100ms" })
     wait(150ms)
     drop("new", calling_for(40))
     expect rate_after(100ms) == 40 and times_logged(process, "old readings skipped") == 0
@@ -899,7 +956,7 @@ test "whenever a reading lands, the next step uses it" (
   at_plant(() => {
     leave_command(Command { strokes_per_minute: 100 })
     for i in 0..old_files { drop("old{i}", calling_for(100, 24h)) }
-    _ = start_command(plant + " --step-every 100ms")
+    _ = launch(Flags { step_every: "100ms" })
     for _ in 0..steps { expect next_change() == -10 }
     wait(delay * 1ms)
     drop("new", calling_for(120))
@@ -914,8 +971,8 @@ type Troubles = List<Trouble> where it.size <= 10
 test "nothing in the drop folder stops the steps, or the stop" (troubles: Troubles) with scenarios {
   at_plant(() => {
     leave_command(Command { strokes_per_minute: 120 })
-    arguments = plant.replace("--max-step 10", "--max-step 1")
-    var process = start_command(arguments)
+    flags = Flags { max_step: "1" }
+    var process = launch(flags)
     wait(1s)
 
     for trouble in troubles {
@@ -931,7 +988,7 @@ test "nothing in the drop folder stops the steps, or the stop" (troubles: Troubl
         :restart => {
           process.signal(:term)
           expect process.wait_for_exit(1s) == 0
-          process = start_command(arguments)
+          process = launch(flags)
         }
       }
 
@@ -981,11 +1038,6 @@ test "once the pump's disk stops hanging, steps carry on within the cap" with sc
   })
 }
 
-// With these, a reading with 20 ppb of oxygen at 60 m³/h calls for 20 strokes a minute, 10 more for
-// each ppm of gap, and 100 more for each mg/L of trim.
-const trimmed =
-  plant.replace("--max-step 10", "--max-step 200") + " --gain 0.1 --stale-after 2h --trim-limit 2"
-
 test "a saved trim is cut to the limit without moving the rate, and then dosed" with scenarios {
   (saved, kept, expected) = each(
     (Billionths(0.05), Billionths(0.05), Rate(25)),
@@ -995,7 +1047,7 @@ test "a saved trim is cut to the limit without moving the rate, and then dosed" 
   )
   at_plant(() => {
     leave_command(Command { strokes_per_minute: 41, trim_mg_l: saved })
-    _ = start(trimmed.replace("--trim-limit 2", "--trim-limit 0.1"))
+    _ = start(Flags { ..trimmed, trim_limit: "0.1" })
     expect rate_and_trim() == (41, kept)
     expect report(20, 30) == (expected, kept)
   })
@@ -1005,7 +1057,7 @@ test "stale readings keep the trim, and it isn't added to the safe rate" with sc
   trim_mg_l = each(Billionths(2), Billionths(-2))
   at_plant(() => {
     leave_command(Command { strokes_per_minute: 55, trim_mg_l })
-    _ = start(plant + " --trim-limit 2")
+    _ = start(Flags { trim_limit: "2" })
     expect [rate_after(5s), rate_after(5s), rate_after(5s), rate_after(10m)] == [45, 35, 30, 30]
     expect saved_command().trim_mg_l == trim_mg_l
   })
@@ -1025,7 +1077,7 @@ test "a step doses with the trim as it stood, and then learns from the gap" with
 test "without --trim-limit there's no trim" with scenarios {
   at_plant(() => {
     began = Clock.now()
-    process = start(trimmed.replace(" --trim-limit 2", ""))
+    process = start(Flags { ..trimmed, trim_limit: none })
     for (residual, age, expected) in [(28, 90m, 40), (28, 60m, 40), (28, 30m, 40), (31, 0m, 10)] {
       expect report(20, Measure(residual), began - age) == (Rate(expected), 0)
       expect not saved_text().contains("trim_mg_l") and limit_warnings(process).is_empty()
@@ -1036,7 +1088,7 @@ test "without --trim-limit there's no trim" with scenarios {
 test "the trim doesn't rise while the cap holds the rate down" with scenarios {
   at_plant(() => {
     began = Clock.now()
-    _ = start(trimmed.replace("--max-step 200", "--max-step 10"))
+    _ = start(Flags { ..trimmed, max_step: "10" })
     expect report(20, 25, began - 90m) == (40, 0)
     expect report(20, 25, began - 84m) == (50, 0)
     expect report(20, 25, began - 78m) == (60, 0)
@@ -1049,7 +1101,7 @@ test "while the cap holds the rate up, the trim may rise but doesn't fall" with 
   at_plant(() => {
     began = Clock.now()
     leave_command(Command { strokes_per_minute: 50, latest_reading: began - 90m })
-    _ = start(trimmed.replace("--max-step 200", "--max-step 10"))
+    _ = start(Flags { ..trimmed, max_step: "10" })
     expect report(20, 29.5, began - 78m) == (40, 0.001)
     expect report(20, 31, began - 72m) == (30, 0.001)
     expect report(20, 31, began - 66m) == (20, 0.001)
@@ -1081,7 +1133,7 @@ test "nor does it when a reading calls for exactly the pump's limit" with scenar
 test "an idle reading teaches nothing, but the next one's hours count from it" with scenarios {
   at_plant(() => {
     began = Clock.now()
-    _ = start(trimmed + " --idle-flow 10")
+    _ = start(Flags { ..trimmed, idle_flow: "10" })
     expect report(20, 28, began - 90m) == (40, 0)
     expect report(20, 28, began - 60m, flow: 10) == (6.7, 0)
     expect report(20, 28, began - 30m) == (40, 0.01)
@@ -1129,7 +1181,7 @@ test "a --trim-gain of 0 freezes the trim, which is still dosed" with scenarios 
   at_plant(() => {
     began = Clock.now()
     leave_command(Command { strokes_per_minute: 30, latest_reading: began - 90m, trim_mg_l: 0.5 })
-    _ = start(trimmed + " --trim-gain 0")
+    _ = start(Flags { ..trimmed, trim_gain: "0" })
     expect report(20, 28, began - 60m) == (90, 0.5)
     expect report(20, 31, began - 30m) == (60, 0.5)
   })
@@ -1138,7 +1190,7 @@ test "a --trim-gain of 0 freezes the trim, which is still dosed" with scenarios 
 test "a change is rounded to nine decimals, a half away from zero" with scenarios {
   at_plant(() => {
     began = Clock.now()
-    _ = start(trimmed + " --trim-gain 0.001")
+    _ = start(Flags { ..trimmed, trim_gain: "0.001" })
     expect report(20, 30.001, began - 90m) == (20, 0)
     expect report(20, 30.001, began - 90m + 9s) == (20, -0.000000003)
   })
@@ -1159,7 +1211,7 @@ fn limit_warnings(process: HostProcess) -> List<Text> {
 test "the trim stops at its limit, and only the reading that takes it there warns" with scenarios {
   at_plant(() => {
     began = Clock.now()
-    process = start(trimmed.replace("--trim-limit 2", "--trim-limit 0.015"))
+    process = start(Flags { ..trimmed, trim_limit: "0.015" })
     expect report(20, 28, began - 90m) == (40, 0)
     expect report(20, 28, began - 60m) == (40, 0.01) and limit_warnings(process).is_empty()
     expect times_logged(process, `"rate":"40.0","trim":"0.010000000"}`) == 1
@@ -1171,7 +1223,7 @@ test "the trim stops at its limit, and only the reading that takes it there warn
 test "it warns again at the other limit, or once the trim has left and come back" with scenarios {
   at_plant(() => {
     began = Clock.now()
-    process = start(trimmed.replace("--trim-limit 2", "--trim-limit 0.005"))
+    process = start(Flags { ..trimmed, trim_limit: "0.005" })
     expect report(20, 28, began - 90m) == (40, 0)
     expect report(20, 28, began - 60m) == (40, 0.005)
     expect report(20, 31, began) == (10.5, -0.005)
@@ -1193,19 +1245,19 @@ test "a restart carries on from the trim, and a limit of 0 clears it" with scena
     expect rate_and_trim() == (41, 0.02)
 
     stop(process, is_killed: true)
-    process = start(trimmed.replace("--trim-limit 2", "--trim-limit 0.015"))
+    process = start(Flags { ..trimmed, trim_limit: "0.015" })
     expect rate_and_trim() == (41, 0.015)
     expect report(20, 30, began) == (21.5, 0.015)
     expect limit_warnings(process).is_empty()
 
-    hurried = trimmed.replace("--stale-after 2h", "--stale-after 2s --step-every 100ms")
+    hurried = Flags { ..trimmed, stale_after: "2s", step_every: "100ms" }
     stop(process, is_killed: true)
     process = start(hurried)
     wait(2s)
     expect rate_and_trim() == (30, 0.015)
 
     stop(process, is_killed: true)
-    _ = start(trimmed.replace("--trim-limit 2", "--trim-limit 0"))
+    _ = start(Flags { ..trimmed, trim_limit: "0" })
     expect not saved_text().contains("trim_mg_l")
   })
 }
@@ -1233,7 +1285,7 @@ test "whatever fails, each reading that's used teaches the trim once" with scena
   at_plant(() => {
     first = Clock.now() - 30m
     leave_command(Command { strokes_per_minute: 40, latest_reading: first })
-    main_host().start_service(trimmed)
+    main_host().start_service(trimmed.line())
     wait(1s)
 
     (_, seen) = tasks.all(
@@ -1261,10 +1313,6 @@ test "whatever fails, each reading that's used teaches the trim once" with scena
   })
 }
 
-// With these, a reading at 60 m³/h calls for 100 strokes a minute for each mg/L of its dose.
-const unlimited = plant.replace("--max-step 10", "--max-step 200") + " --gain 0.1"
-const limited = unlimited + " --max-dose 0.8"
-
 fn dose_warnings(process: HostProcess) -> List<Text> {
   warnings(process, "dose is limited", "dose")
 }
@@ -1272,7 +1320,7 @@ fn dose_warnings(process: HostProcess) -> List<Text> {
 test "--max-dose may be from 0.001 to 1000" with scenarios {
   (max_dose, expected) = each(("0.001", Rate(5)), ("1000", Rate(120)))
   at_plant(() => {
-    process = start("{unlimited} --max-dose {max_dose}")
+    process = start(Flags { ..unlimited, max_dose })
     expect report(400, 28) == (expected, 0) and process.exit_code() is none
   })
 }
@@ -1328,7 +1376,7 @@ test "the trim counts toward the ceiling, either way" with scenarios {
   )
   at_plant(() => {
     leave_command(Command { strokes_per_minute: 30, trim_mg_l })
-    process = start(limited + " --trim-limit 2 --trim-gain 0")
+    process = start(Flags { ..limited, trim_limit: "2", trim_gain: "0" })
     expect report(oxygen, 30) == (expected, trim_mg_l)
     expect dose_warnings(process).join(" ") == warned
   })
@@ -1336,7 +1384,7 @@ test "the trim counts toward the ceiling, either way" with scenarios {
 
 test "the ceiling doesn't touch the safe rate" with scenarios {
   at_plant(() => {
-    process = start(unlimited + " --max-dose 0.1 --stale-after 2s --step-every 100ms")
+    process = start(Flags { ..unlimited, max_dose: "0.1", stale_after: "2s", step_every: "100ms" })
     drop("reading", samples.file(Clock.now(), 20, 30, 60))
     expect [rate_after(1s), rate_after(2s)] == [10, 30]
       and dose_warnings(process) == ["0.200000000"]
@@ -1345,7 +1393,7 @@ test "the ceiling doesn't touch the safe rate" with scenarios {
 
 test "the cap and the pump's minimum outrank the ceiling" with scenarios {
   at_plant(() => {
-    _ = start(plant + " --max-dose 0.01")
+    _ = start(Flags { max_dose: "0.01" })
     expect List.filled_by(4, _ => report(400, 30)) == [(20, 0), (10, 0), (5, 0), (5, 0)]
   })
 }
@@ -1378,7 +1426,7 @@ test "a dose that's cut warns once, however many tries its command takes" with s
 test "the trim doesn't rise while the dose is at its ceiling" with scenarios {
   at_plant(() => {
     began = Clock.now()
-    _ = start(trimmed + " --max-dose 0.8")
+    _ = start(Flags { ..trimmed, max_dose: "0.8" })
     expect report(20, 10, began - 90m) == (80, 0)
     expect report(20, 10, began - 60m) == (80, 0)
     expect report(20, 24, began - 30m) == (80, 0)
@@ -1390,7 +1438,7 @@ test "a trim that holds the dose at its ceiling may fall, but doesn't rise" with
   at_plant(() => {
     began = Clock.now()
     leave_command(Command { strokes_per_minute: 80, latest_reading: began - 90m, trim_mg_l: 1.5 })
-    process = start(trimmed + " --max-dose 0.8")
+    process = start(Flags { ..trimmed, max_dose: "0.8" })
     expect report(20, 29, began - 60m) == (80, 1.5)
     expect report(20, 32, began - 30m) == (80, 1.49)
 
@@ -1399,15 +1447,12 @@ test "a trim that holds the dose at its ceiling may fall, but doesn't rise" with
   })
 }
 
-// With these, three minutes at a residual of 34 take 0.2 off the trim, if the reading teaches.
-const quick_to_learn = unlimited + " --trim-limit 2 --trim-gain 1"
-
 test "an air leak leaves the trim as it was" with scenarios {
   (trim_mg_l, afterward) =
     each((Billionths(0), Rate(20)), (Billionths(0.5), Rate(70)), (Billionths(-0.5), Rate(5)))
   at_plant(() => {
     leave_command(Command { strokes_per_minute: 30, trim_mg_l })
-    _ = start(quick_to_learn + " --max-dose 1.5")
+    _ = start(Flags { ..quick_to_learn, max_dose: "1.5" })
     began = Clock.now()
     _ = report(1000, 34, began - 3m, flow: 15)
     expect report(1000, 34, began, flow: 15) == (37.5, trim_mg_l)
@@ -1416,17 +1461,18 @@ test "an air leak leaves the trim as it was" with scenarios {
 }
 
 test "a reading teaches unless it's cut both with the trim and without it" with scenarios {
-  (ceiling, trim_mg_l, oxygen, expected) = each(
-    (" --max-dose 1.5", Billionths(2), Measure(20), (Rate(37.5), Billionths(1.8))),
-    (" --max-dose 1.5", Billionths(2), Measure(190), (Rate(37.5), Billionths(1.8))),
-    (" --max-dose 1.5", Billionths(2), Measure(190.001), (Rate(37.5), Billionths(2))),
-    (" --max-dose 1.5", Billionths(-0.5), Measure(200), (Rate(27.5), Billionths(-0.7))),
-    (" --max-dose 1.5", Billionths(-0.5), Measure(240), (Rate(37.5), Billionths(-0.7))),
-    ("", Billionths(0), Measure(1000), (Rate(120), Billionths(-0.2))),
+  with_ceiling = Flags { ..quick_to_learn, max_dose: "1.5" }
+  (flags, trim_mg_l, oxygen, expected) = each(
+    (with_ceiling, Billionths(2), Measure(20), (Rate(37.5), Billionths(1.8))),
+    (with_ceiling, Billionths(2), Measure(190), (Rate(37.5), Billionths(1.8))),
+    (with_ceiling, Billionths(2), Measure(190.001), (Rate(37.5), Billionths(2))),
+    (with_ceiling, Billionths(-0.5), Measure(200), (Rate(27.5), Billionths(-0.7))),
+    (with_ceiling, Billionths(-0.5), Measure(240), (Rate(37.5), Billionths(-0.7))),
+    (quick_to_learn, Billionths(0), Measure(1000), (Rate(120), Billionths(-0.2))),
   )
   at_plant(() => {
     leave_command(Command { strokes_per_minute: 30, trim_mg_l })
-    _ = start(quick_to_learn + ceiling)
+    _ = start(flags)
     began = Clock.now()
     _ = report(oxygen, 34, began - 3m, flow: 15)
     expect report(oxygen, 34, began, flow: 15) == expected
@@ -1436,7 +1482,7 @@ test "a reading teaches unless it's cut both with the trim and without it" with 
 test "the next reading's hours count from one that an air leak spoiled" with scenarios {
   at_plant(() => {
     began = Clock.now()
-    _ = start(trimmed + " --max-dose 0.8")
+    _ = start(Flags { ..trimmed, max_dose: "0.8" })
     expect report(20, 28, began - 90m) == (40, 0)
     drop("leak", samples.file(began - 60m, 1000, 34, 60))
     expect rate_after(5s) == 80
@@ -1454,16 +1500,16 @@ type Event =
 
 type Events = List<Event> where it.size <= 25
 
-table TrimRoom | option: Str          | billionths: Int {
-  off          | ""                   | 0
-  narrow       | " --trim-limit 0.01" | 10_000_000
-  wide         | " --trim-limit 2"    | 2_000_000_000
+table TrimRoom | flag: Str? | billionths: Int {
+  off          | none       | 0
+  narrow       | "0.01"     | 10_000_000
+  wide         | "2"        | 2_000_000_000
 }
 
-table Ceiling | option: Str       | billionths: Int? {
-  off         | ""                | none
-  low         | " --max-dose 0.3" | 300_000_000
-  high        | " --max-dose 1.5" | 1_500_000_000
+table Ceiling | flag: Str? | billionths: Int? {
+  off         | none       | none
+  low         | "0.3"      | 300_000_000
+  high        | "1.5"      | 1_500_000_000
 }
 
 // The model is written from SPEC.md and README.md, and shares no code with the program. A restart
@@ -1471,11 +1517,16 @@ table Ceiling | option: Str       | billionths: Int? {
 // rates are in tenths, and its trim and doses are in billionths.
 test "it matches a plain model" (events: Events, room: TrimRoom, ceiling: Ceiling) with scenarios {
   at_plant(() => {
-    arguments = plant
-      + " --step-every 1s --stale-after 200s --trim-gain 3 --idle-flow 30"
-      + room.option
-      + ceiling.option
-    var process = start_command(arguments)
+    flags = Flags {
+      step_every: "1s",
+      stale_after: "200s",
+      trim_gain: "3",
+      idle_flow: "30",
+      trim_limit: room.flag,
+      max_dose: ceiling.flag,
+    }
+
+    var process = launch(flags)
     wait(500ms)
 
     // Times are whole seconds from here, and each step is half a second after one.
@@ -1518,7 +1569,7 @@ test "it matches a plain model" (events: Events, room: TrimRoom, ceiling: Ceilin
 
           // The new run starts just as a step is due.
           wait(500ms)
-          process = start_command(arguments)
+          process = launch(flags)
           warned.clear()
           wait(500ms)
           if is_remembered and now >= stale_at { expected += (300 - expected).clamp(-100, 100) }
@@ -1546,13 +1597,11 @@ test "it matches a plain model" (events: Events, room: TrimRoom, ceiling: Ceilin
   })
 }
 
-const brisk = plant + " --gain 0.1 --step-every 100ms"
-
 test "a drop folder that's missing at the start is watched once it's made" with scenarios {
   at_plant(() => {
     remove_tree("drop")
     leave_command(stale_command(50))
-    process = start_command(brisk)
+    process = launch(brisk)
     expect [next_change(), next_change()] == [-10, -10] and rate_after(1s) == 30
     expect times_logged(process, "can't watch for readings") == 1
     expect times_logged(process, "watching for readings") == 0
@@ -1566,7 +1615,7 @@ test "a link to the drop folder may be pointed at another" with scenarios {
   at_plant(() => {
     write_file("a/.keep", "")
     link("a", "current")
-    process = start(brisk.replace("--readings drop", "--readings current"))
+    process = start(Flags { ..brisk, readings: "current" })
     write_file("a/first", calling_for(35))
     expect rate_after(1s) == 35
 
@@ -1584,7 +1633,7 @@ test "a link to the drop folder may be pointed at another" with scenarios {
 test "it won't start if the pump's folder is a link to the drop folder" with scenarios {
   at_plant(() => {
     link("drop", "linked")
-    result = run_command(brisk.replace("--pump pump", "--pump linked"))
+    result = run_to_end(Flags { ..brisk, pump: "linked" })
     expect result.exit_code == 2 and result.stderr.contains("must be different folders")
     main_host().run_function(() => {
       expect (io.list_names("drop") catch e { panic("{e}") }) == [".keep"]
@@ -1594,7 +1643,7 @@ test "it won't start if the pump's folder is a link to the drop folder" with sce
 
 test "of two readings with the same date, the first is used" with scenarios {
   at_plant(() => {
-    process = start(plant + " --gain 0.1 --step-every 2s")
+    process = start(Flags { gain: "0.1", step_every: "2s" })
     (first, second) = (calling_for(35), calling_for(38))
     drop("first", first)
     expect rate_after(100ms) == 30 and times_logged(process, "reading accepted") == 1
@@ -1639,22 +1688,22 @@ test "a value may have a sign, an exponent or spare zeros, but no fourth decimal
 
 test "a rate below a new minimum is raised to it, but only if one step reaches" with scenarios {
   at_plant(() => {
-    arguments = brisk.replace("--min-rate 5", "--min-rate 20")
+    flags = Flags { ..brisk, min_rate: "20" }
     leave_command(Command { strokes_per_minute: 9.9 })
     left = saved_text()
-    expect run_command(arguments)
+    expect run_to_end(flags)
       == refusal("the pump is at 9.9, and reaching its limits takes a --max-step of 10.1")
     expect saved_text() == left
 
     leave_command(Command { strokes_per_minute: 12 })
-    _ = start_command(arguments)
+    _ = launch(flags)
     expect next_change() == 8
   })
 }
 
 test "deleting latest_reading recovers from a clock that was ahead" with scenarios {
   at_plant(() => {
-    arguments = brisk.replace("--max-step 10", "--max-step 200") + " --trim-limit 2"
+    flags = Flags { ..brisk, max_step: "200", trim_limit: "2" }
     tomorrow = Clock.now() + 24h
     leave_command(Command {
       strokes_per_minute: 30,
@@ -1663,12 +1712,12 @@ test "deleting latest_reading recovers from a clock that was ahead" with scenari
       trim_mg_l: 0.1,
     })
 
-    process = start(arguments)
+    process = start(flags)
     expect report(20, 28) == (30, 0.1) and times_logged(process, "no newer") == 1
 
     stop(process, is_killed: false)
     leave_command(Command { ..saved_command(), latest_reading: none })
-    _ = start(arguments)
+    _ = start(flags)
     expect rate_and_trim() == (50, 0.1)
   })
 }
