@@ -1,159 +1,25 @@
 // These tests run the real main on a simulated machine.
-import file_details
 import io
-import json
 import sim
 import tasks
+import server/scenarios {
+  HostProcess, main_host, move_clock, read_file, set_disk_fault, wait, write_file,
+}
 import ./command_file { Command }
 import ./dose { Billionths, Tenths }
 import ./samples
-import server/scenarios {
-  main_host, move_clock, CommandResult, HostProcess, read_file, run_command, set_disk_fault,
-  start_command, wait, write_file,
+import ./end_to_end/plant {
+  Flags, at_plant, brisk, calling_for, chmod, dose_warnings, drop, launch, leave_command,
+  limit_warnings, link, next_change, rate, rate_after, rate_and_trim, refusal, remove_tree, rename,
+  report, run_to_end, saved_command, saved_text, stale_command, start, stop, times_logged, trimmed,
 }
-
-// The program's options, as they're typed. One that's none is left out, and so has its default.
-// With these values, a reading at 60 m³/h and the setpoint calls for one stroke a minute per ppb.
-data Flags {
-  readings: Text = "drop",
-  pump: Text = "pump",
-  setpoint: Text = "30",
-  stroke_mg: Text = "10",
-  min_rate: Text = "5",
-  max_rate: Text = "120",
-  safe_rate: Text = "30",
-  max_step: Text = "10",
-  ratio: Text? = "10",
-  gain: Text? = none,
-  step_every: Text? = none,
-  stale_after: Text? = none,
-  max_dose: Text? = none,
-  trim_limit: Text? = none,
-  trim_gain: Text? = none,
-  idle_flow: Text? = none,
-}
-
-fn Flags.line(self) -> Text {
-  flags: List<(Text, Text?)> = [
-    ("--readings", @readings),
-    ("--pump", @pump),
-    ("--setpoint", @setpoint),
-    ("--stroke-mg", @stroke_mg),
-    ("--min-rate", @min_rate),
-    ("--max-rate", @max_rate),
-    ("--safe-rate", @safe_rate),
-    ("--max-step", @max_step),
-    ("--ratio", @ratio),
-    ("--gain", @gain),
-    ("--step-every", @step_every),
-    ("--stale-after", @stale_after),
-    ("--max-dose", @max_dose),
-    ("--trim-limit", @trim_limit),
-    ("--trim-gain", @trim_gain),
-    ("--idle-flow", @idle_flow),
-  ]
-  flags.filter_map(((name, value)) => "{name} {try value}").join(" ")
-}
-
-const brisk = Flags { gain: "0.1", step_every: "100ms" }
 
 // With these, a reading at 60 m³/h calls for 100 strokes a minute for each mg/L of its dose.
 const unlimited = Flags { max_step: "200", gain: "0.1" }
 const limited = Flags { ..unlimited, max_dose: "0.8" }
 
 // With these, three minutes at a residual of 34 take 0.2 off the trim, if the reading teaches.
-const quick_to_learn = Flags { ..unlimited, trim_limit: "2", trim_gain: "1" }
-
-// With these, a reading with 20 ppb of oxygen at 60 m³/h calls for 20 strokes a minute, 10 more for
-// each ppm of gap, and 100 more for each mg/L of trim.
-const trimmed = Flags { max_step: "200", gain: "0.1", stale_after: "2h", trim_limit: "2" }
-
-fn at_plant(scene: fn()) {
-  scenarios.run(main, autostart: false, files: [("drop/.keep", ""), ("pump/.keep", "")], scene)
-}
-
-// Starts the program, and returns at once.
-fn launch(flags: Flags = Flags {}) -> HostProcess { start_command(flags.line()) }
-
-// Starts the program, and waits a second so that the tests' waits end between its steps.
-fn start(flags: Flags = Flags {}) -> HostProcess {
-  process = launch(flags)
-  wait(1s)
-  process
-}
-
-fn run_to_end(flags: Flags = Flags {}) -> CommandResult { run_command(flags.line()) }
-
-fn saved_text() -> Text {
-  read_file("pump/command.json") else panic("there's no command")
-}
-
-fn saved_command() -> Command {
-  json.try_decode<Command>(saved_text()) else panic("the command is damaged")
-}
-
-fn rate() -> Rate { saved_command().strokes_per_minute }
-
-fn rate_and_trim() -> (Rate, Billionths) { (rate(), saved_command().trim_mg_l) }
-
-fn rate_after(time: Duration) -> Rate {
-  wait(time)
-  rate()
-}
-
-fn leave_command(command: Command) { write_file("pump/command.json", json.encode(command)) }
-
-// Returns a command whose readings stopped an hour ago.
-fn stale_command(rate: Rate) -> Command {
-  long_ago = Clock.now() - 1h
-  Command { strokes_per_minute: rate, latest_reading: long_ago, received_at: long_ago }
-}
-
-// Drops a reading, which is dated now by default, and returns the rate and the trim after its step.
-fn report(
-  oxygen: Measure,
-  residual: Measure,
-  dated: Moment? = none,
-  flow: Measure = 60,
-) -> (Rate, Billionths) {
-  taken_at = dated else Clock.now()
-  drop("{taken_at.micros()}", samples.file(taken_at, oxygen, residual, flow))
-  wait(5s)
-  rate_and_trim()
-}
-
-fn stop(process: HostProcess, is_killed: Bool) {
-  process.signal(if is_killed { :kill } else { :term })
-  expect process.wait_for_exit(1s) is not none
-}
-
-fn calling_for(rate: Measure, age: Duration = 0s) -> Text {
-  samples.file(Clock.now() - age, rate, 30, 60)
-}
-
-fn drop(name: Str, contents: Str) { write_file("drop/{name}", contents) }
-
-fn chmod(path: Path, mode: Int) {
-  main_host().run_function(() => file_details.chmod(path, mode) catch e { panic("{e}") })
-}
-
-fn rename(from: Path, to: Path) {
-  main_host().run_function(() => io.rename(from, to, durable: false) catch e { panic("{e}") })
-}
-
-fn link(target: Path, at: Path) {
-  main_host().run_function(() => file_details.make_symlink(target, at) catch e { panic("{e}") })
-}
-
-fn remove_tree(path: Path) {
-  main_host().run_function(() => io.remove_tree(path) catch e { panic("{e}") })
-}
-
-fn times_logged(process: HostProcess, text: Str) -> Int { process.stderr().count(text) }
-
-fn refusal(reason: Str) -> CommandResult {
-  CommandResult { exit_code: 1, stderr: "dose-follower: {reason}\n" }
-}
+const quick_to_learn = Flags { max_step: "200", gain: "0.1", trim_limit: "2", trim_gain: "1" }
 
 test "a new pump starts at the safe rate, and a signal leaves it there" with scenarios {
   at_plant(() => {
@@ -935,13 +801,6 @@ test "a reading that lands while old ones are looked through makes the next step
   })
 }
 
-// Waits for the rate to change, and returns by how much.
-fn next_change() -> Tenths {
-  before = rate()
-  while rate() == before { wait(2ms) }
-  rate() - before
-}
-
 type OldCount = Int where 0 <= it <= 200
 type StepCount = Int where 1 <= it <= 3
 type Millis = Int where 0 <= it <= 70
@@ -1196,18 +1055,6 @@ test "a change is rounded to nine decimals, a half away from zero" with scenario
   })
 }
 
-// Returns the value in each warning that has this message and this one field.
-fn warnings(process: HostProcess, message: Str, field: Str) -> List<Text> {
-  process.stderr().lines().filter_map(line => {
-    (_, rest) = line.cut_text("\"level\":\"warn\",\"msg\":\"{message}\",\"{field}\":\"")
-    Text((try rest).trim_suffix("\"}"))
-  })
-}
-
-fn limit_warnings(process: HostProcess) -> List<Text> {
-  warnings(process, "trim is at its limit", "trim")
-}
-
 test "the trim stops at its limit, and only the reading that takes it there warns" with scenarios {
   at_plant(() => {
     began = Clock.now()
@@ -1313,10 +1160,6 @@ test "whatever fails, each reading that's used teaches the trim once" with scena
   })
 }
 
-fn dose_warnings(process: HostProcess) -> List<Text> {
-  warnings(process, "dose is limited", "dose")
-}
-
 test "--max-dose may be from 0.001 to 1000" with scenarios {
   (max_dose, expected) = each(("0.001", Rate(5)), ("1000", Rate(120)))
   at_plant(() => {
@@ -1414,7 +1257,7 @@ test "a reading that's skipped or replaced doesn't warn of its dose" with scenar
 
 test "a dose that's cut warns once, however many tries its command takes" with scenarios {
   at_plant(() => {
-    process = start(limited)
+    process = start(Flags { max_step: "200", gain: "0.1", max_dose: "0.8" })
     set_disk_fault(:full)
     expect report(400, 30) == (30, 0) and rate_after(20s) == 30
     set_disk_fault(:ok)
