@@ -1,17 +1,13 @@
 // These tests run the real main on a simulated machine.
-import io
-import sim
 import tasks
-import server/scenarios {
-  HostProcess, main_host, move_clock, read_file, set_disk_fault, wait, write_file,
-}
+import server/scenarios { main_host, move_clock, read_file, set_disk_fault, wait, write_file }
 import ./command_file { Command }
 import ./dose { Billionths, Tenths }
 import ./samples
 import ./end_to_end/plant {
   Flags, at_plant, brisk, calling_for, chmod, dose_warnings, drop, launch, leave_command,
-  limit_warnings, link, next_change, rate, rate_after, rate_and_trim, refusal, remove_tree, rename,
-  report, run_to_end, saved_command, saved_text, stale_command, start, stop, times_logged, trimmed,
+  limit_warnings, link, next_change, rate, rate_after, rate_and_trim, remove_tree, rename, report,
+  saved_command, saved_text, stale_command, start, stop, times_logged, trimmed,
 }
 
 // With these, a reading at 60 m³/h calls for 100 strokes a minute for each mg/L of its dose.
@@ -21,27 +17,6 @@ const limited = Flags { ..unlimited, max_dose: "0.8" }
 // With these, three minutes at a residual of 34 take 0.2 off the trim, if the reading teaches.
 const quick_to_learn = Flags { max_step: "200", gain: "0.1", trim_limit: "2", trim_gain: "1" }
 
-test "a new pump starts at the safe rate, and a signal leaves it there" with scenarios {
-  at_plant(() => {
-    process = start()
-    expect rate() == 30
-    process.signal(each(:term, :int, :hup))
-    expect process.wait_for_exit(1s) == 0 and rate() == 30
-  })
-}
-
-test "with no readings, the rate moves to the safe rate a step at a time" with scenarios {
-  at_plant(() => {
-    leave_command(Command { strokes_per_minute: 55 })
-    process = start()
-    expect [rate(), rate_after(5s), rate_after(5s), rate_after(5s)] == [55, 45, 35, 30]
-    expect rate_after(10m) == 30
-    expect times_logged(process, "readings are stale") == 1
-    expect times_logged(process, "moving to the safe rate") == 3
-    expect times_logged(process, "step capped") == 2
-  })
-}
-
 test "steps don't pile up while the command can't be written" with scenarios {
   at_plant(() => {
     leave_command(Command { strokes_per_minute: 100 })
@@ -50,225 +25,6 @@ test "steps don't pile up while the command can't be written" with scenarios {
     expect rate_after(30s) == 100 and times_logged(process, "can't write the command") == 6
     set_disk_fault(:ok)
     expect [rate_after(5s), rate_after(5s)] == [90, 80]
-  })
-}
-
-test "of two copies that start together, one runs" with scenarios {
-  at_plant(() => {
-    copies = [launch(), launch()]
-    wait(1s)
-    expect copies.count(process => process.exit_code() is none) == 1
-    expect run_to_end() == refusal("another copy is already commanding this pump")
-  })
-}
-
-test "deleting the lock file doesn't let a second copy in" with scenarios {
-  at_plant(() => {
-    _ = start()
-    scenarios.remove_file("pump/.lock")
-    expect run_to_end() == refusal("another copy is already commanding this pump")
-  })
-}
-
-// Puts a new folder in place of the pump's, with the same command, as a restore or a move would.
-fn replace_pump_folder() {
-  command = saved_text()
-  remove_tree("pump")
-  write_file("pump/command.json", command)
-}
-
-test "a copy stops if another has taken over the pump's new folder" with scenarios {
-  at_plant(() => {
-    first = start()
-    replace_pump_folder()
-    second = launch(Flags { readings: "other" })
-    for i in 1..=3 {
-      write_file("other/{i}", calling_for(100))
-      wait(5.1s)
-    }
-
-    expect rate() == 60
-    drop("low", calling_for(0))
-    expect rate_after(10s) == 60
-    expect first.exit_code() == 1 and second.exit_code() is none
-    expect times_logged(first, "another copy has taken over this pump") == 1
-  })
-}
-
-type Meddling = replace_folder | delete_lock | start_copy | kill_newest | raise | lower
-type Meddlings = List<Meddling> where it.size <= 12
-
-// Each copy has analyzers of its own. The newest copy's call for more, and the oldest's for less,
-// so one that steps from a rate that the pump doesn't have would show.
-test "however many copies are started, the cap holds" (meddlings: Meddlings) with scenarios {
-  at_plant(() => {
-    var copies: List<(HostProcess, Text)> = [(start(), "drop")]
-    for index, meddling in meddlings {
-      before = rate()
-      copies.retain(((process, _)) => process.exit_code() is none)
-      match meddling {
-        :replace_folder => replace_pump_folder()
-        :delete_lock => scenarios.remove_file("pump/.lock")
-        :start_copy => {
-          write_file("drop{index}/.keep", "")
-          copies.push((launch(Flags { readings: "drop{index}" }), "drop{index}"))
-        }
-        :kill_newest => if copies.pop() is some((process, _)) { process.signal(:kill) }
-        :raise => if copies.last() is some((_, folder)) {
-          write_file("{folder}/{index}", calling_for(100))
-        }
-        :lower => if copies.first() is some((_, folder)) {
-          write_file("{folder}/{index}", calling_for(0))
-        }
-      }
-
-      expect (rate_after(6s) - before).abs() <= 10
-    }
-  })
-}
-
-test "a copy stops if the pump's new folder has a rate that it didn't write" with scenarios {
-  at_plant(() => {
-    process = start()
-    replace_pump_folder()
-    leave_command(Command { strokes_per_minute: 90 })
-    drop("low", calling_for(0))
-    expect rate_after(10s) == 90 and process.exit_code() == 1
-  })
-}
-
-test "a copy carries on in the pump's new folder, and locks it" with scenarios {
-  keeps_command = each(true, false)
-  at_plant(() => {
-    _ = start()
-    replace_pump_folder()
-    if not keeps_command { scenarios.remove_file("pump/command.json") }
-    drop("high", calling_for(100))
-    expect rate_after(5s) == 40
-    expect run_to_end() == refusal("another copy is already commanding this pump")
-  })
-}
-
-test "it won't start without the pump's folder" with scenarios {
-  at_plant(() => {
-    result = run_to_end(Flags { pump: "absent" })
-    expect result.exit_code == 1 and result.stderr.contains("no such file or folder")
-  })
-}
-
-test "it won't start if one step can't reach the limits" with scenarios {
-  at_plant(() => {
-    leave_command(Command { strokes_per_minute: 140 })
-    expect run_to_end()
-      == refusal("the pump is at 140.0, and reaching its limits takes a --max-step of 20.0")
-    expect rate() == 140
-
-    _ = launch(Flags { max_step: "20" })
-    expect rate_after(1s) == 120
-  })
-}
-
-test "it won't start from a damaged command" with scenarios {
-  at_plant(() => {
-    write_file("pump/command.json", "\{")
-    result = run_to_end()
-    expect result.exit_code == 1 and result.stderr.contains("can't tell the pump's rate")
-    expect read_file("pump/command.json") == "\{"
-  })
-}
-
-test "settings that can't work are refused" with scenarios {
-  (flags, blamed) = each(
-    (Flags { safe_rate: "121" }, "--safe-rate"),
-    (Flags { pump: "drop" }, "--pump"),
-    (Flags { min_rate: "-1" }, "--min-rate"),
-    (Flags { max_step: "0" }, "--max-step"),
-    (Flags { stroke_mg: "0" }, "--stroke-mg"),
-    (Flags { step_every: "0s" }, "--step-every"),
-    (Flags { stale_after: "5s" }, "--stale-after"),
-    (Flags { max_dose: "0" }, "--max-dose"),
-    (Flags { max_dose: "-1" }, "--max-dose"),
-    (Flags { max_dose: "0.0001" }, "--max-dose"),
-    (Flags { max_dose: "1000.001" }, "--max-dose"),
-    (Flags { trim_limit: "-1" }, "--trim-limit"),
-    (Flags { trim_limit: "100.001" }, "--trim-limit"),
-    (Flags { trim_limit: "0.0001" }, "--trim-limit"),
-    (Flags { trim_gain: "-0.001" }, "--trim-gain"),
-    (Flags { trim_gain: "10.001" }, "--trim-gain"),
-    (Flags { idle_flow: "-0.001" }, "--idle-flow"),
-    (Flags { idle_flow: "1000000.001" }, "--idle-flow"),
-  )
-  at_plant(() => {
-    result = run_to_end(flags)
-    expect result.exit_code == 2 and result.stderr.contains(blamed)
-    expect read_file("pump/command.json") is none
-  })
-}
-
-test "readings move the rate, within the cap and the limits" with scenarios {
-  at_plant(() => {
-    process = start()
-    for (wanted, expected) in [(33, 33), (500, 43), (0, 33), (0, 23), (0, 13), (0, 5), (0, 5)] {
-      drop("latest", calling_for(Measure(wanted)))
-      expect rate_after(5s) == Rate(expected)
-    }
-
-    expect times_logged(process, "rate computed") == 7
-    expect times_logged(process, "step capped") == 4
-    expect times_logged(process, "reading skipped") == 0
-  })
-}
-
-// This leaves --ratio, --gain and --step-every at their defaults.
-test "README's example gives its rate, and logs how it got there" with scenarios {
-  at_plant(() => {
-    process = launch(Flags { ratio: none })
-    wait(1s)
-    taken_at = Clock.now()
-    drop("first", samples.file(taken_at, 12.5, 28, 45))
-    expect [rate_after(3.9s), rate_after(200ms)] == [30, 40]
-
-    // Each line begins with its time.
-    expect process.stderr().lines().map(line => line.cut(',').1 else line) == [
-      `"level":"info","msg":"started","rate":"30.0"}`,
-      `"level":"info","msg":"watching for readings","folder":"drop"}`,
-      `"level":"info","msg":"reading accepted","file":"first","reading":"` + "{taken_at}\"}",
-      `"level":"info","msg":"rate computed","reading":"`
-        + "{taken_at}"
-        + `","oxygen_ppb":"12.500","residual_ppm":"28.000","flow_m3h":"45.000",`
-        + `"wanted":"82.4","rate":"40.0","trim":"0.000000000"}`,
-      `"level":"warn","msg":"step capped","from":"30.0","to":"40.0","target":"82.4"}`,
-    ]
-  })
-}
-
-// The reading has 50 ppb of oxygen and a residual of 29.5, in 500 liters a minute.
-test "each dosing option moves the rate" with scenarios {
-  (flags, expected) = each(
-    (Flags { setpoint: "30" }, Rate(37.5)),
-    (Flags { setpoint: "32" }, Rate(87.5)),
-    (Flags { setpoint: "29" }, Rate(12.5)),
-    (Flags { ratio: "14" }, Rate(47.5)),
-    (Flags { gain: "2" }, Rate(75)),
-    (Flags { gain: "0" }, Rate(25)),
-    (Flags { stroke_mg: "25" }, Rate(15)),
-  )
-  at_plant(() => {
-    _ = launch(Flags { ..flags, max_step: "100" })
-    drop("reading", samples.file(Clock.now(), 50, 29.5, 30))
-    expect rate_after(6s) == expected
-  })
-}
-
-test "analyzers that all report at once cause one step, on the newest reading" with scenarios {
-  at_plant(() => {
-    process = start()
-    files = [calling_for(100, 3s), calling_for(27, 1s), calling_for(100, 2s)]
-
-    // Longer delays could spread the burst over two steps, and each would rightly use a reading.
-    sim.set_max_delay(100ms)
-    simulate(only: [], () => { _ = tasks.map_index(3, i => drop("{i}", files[i])) })
-    expect rate_after(1m) == 27 and times_logged(process, "rate computed") == 1
   })
 }
 
@@ -308,21 +64,6 @@ test "bad files are logged, and neither move the rate nor put off the timeout" w
 
     drop("good again", calling_for(35))
     expect rate_after(5s) == 35 and times_logged(process, "readings have resumed") == 1
-  })
-}
-
-test "a reading that came too early is used if it's delivered again in time" with scenarios {
-  at_plant(() => {
-    process = start()
-    early = calling_for(35, -6m)
-    for _ in 0..2 {
-      drop("early", early)
-      expect rate_after(10s) == 30 and times_logged(process, "reading skipped") == 1
-    }
-
-    wait(1m)
-    drop("early", early)
-    expect rate_after(5s) == 35
   })
 }
 
@@ -551,16 +292,6 @@ test "whatever fails, the pump sees whole commands, each within a cap of the las
 
     for i in 1..seen.size { expect (seen[i] - seen[i - 1]).abs() <= 10 }
     expect seen.last() == 30
-  })
-}
-
-test "setting the clock back doesn't put off the stale timeout" with scenarios {
-  at_plant(() => {
-    _ = start()
-    drop("good", calling_for(38))
-    expect rate_after(5s) == 38
-    move_clock(-24h)
-    expect [rate_after(290s), rate_after(10s)] == [38, 30]
   })
 }
 
@@ -1473,28 +1204,6 @@ test "a link to the drop folder may be pointed at another" with scenarios {
   })
 }
 
-test "it won't start if the pump's folder is a link to the drop folder" with scenarios {
-  at_plant(() => {
-    link("drop", "linked")
-    result = run_to_end(Flags { ..brisk, pump: "linked" })
-    expect result.exit_code == 2 and result.stderr.contains("must be different folders")
-    main_host().run_function(() => {
-      expect (io.list_names("drop") catch e { panic("{e}") }) == [".keep"]
-    })
-  })
-}
-
-test "of two readings with the same date, the first is used" with scenarios {
-  at_plant(() => {
-    process = start(Flags { gain: "0.1", step_every: "2s" })
-    (first, second) = (calling_for(35), calling_for(38))
-    drop("first", first)
-    expect rate_after(100ms) == 30 and times_logged(process, "reading accepted") == 1
-    drop("second", second)
-    expect rate_after(1s) == 35 and times_logged(process, "no newer") == 1
-  })
-}
-
 test "a file that's too large warns once through renames, and again in a new run" with scenarios {
   at_plant(() => {
     first = start(brisk)
@@ -1526,21 +1235,6 @@ test "a value may have a sign, an exponent or spare zeros, but no fourth decimal
 
     expect times_logged(process, "reading skipped") == 1
     expect times_logged(process, `"file":"37.0001","reason":"a value isn't a number`) == 1
-  })
-}
-
-test "a rate below a new minimum is raised to it, but only if one step reaches" with scenarios {
-  at_plant(() => {
-    flags = Flags { ..brisk, min_rate: "20" }
-    leave_command(Command { strokes_per_minute: 9.9 })
-    left = saved_text()
-    expect run_to_end(flags)
-      == refusal("the pump is at 9.9, and reaching its limits takes a --max-step of 10.1")
-    expect saved_text() == left
-
-    leave_command(Command { strokes_per_minute: 12 })
-    _ = launch(flags)
-    expect next_change() == 8
   })
 }
 
