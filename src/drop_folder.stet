@@ -6,8 +6,8 @@ import logging
 import system
 import tasks
 import unix { Watch, Watcher }
+import ./skips { Skips }
 import ./unread { Notice, Unread }
-import ./warned { Warned }
 
 // A reading is about a hundred bytes, so there's no point in loading a stray video.
 const max_file_bytes = 4096
@@ -89,8 +89,7 @@ fn identify(path: Path) -> io.Stat {
 }
 
 fn list(path: Path) {
-  // Some files may have gone unseen.
-  Warned.forget_all()
+  Skips.note_listing()
   Unread.begin_listing()
   names = ask_disk(path, forever, () => io.list_names(path))
   Unread.end_listing(names.filter(name => not is_hidden(name)))
@@ -128,13 +127,13 @@ fn keep_taking_notices(watcher: Watcher, path: Path) {
         :closed_after_write => notices[name] = :landed
         :moved_here => {
           notices[name] = :landed
-          Warned.move_here(name, change.move_id)
+          Skips.note_moved_here(name, change.move_id)
         }
         :created | :written => notices[name] = :changed
         // Some uploaders only let others read a file once they've closed it.
         :metadata_changed => if not notices.has(name) { notices[name] = :changed }
-        :moved_away => Warned.move_away(name, change.move_id)
-        :removed => Warned.forget(name)
+        :moved_away => Skips.note_moved_away(name, change.move_id)
+        :removed => Skips.note_removed(name)
         :unreadable => {}
       }
     }
@@ -143,7 +142,8 @@ fn keep_taking_notices(watcher: Watcher, path: Path) {
   }
 }
 
-// Others write to this folder, so a link isn't followed and a pipe isn't opened.
+// Others write to this folder, so a link isn't followed and a pipe isn't opened. A large file fails
+// as :too_large even if its mode forbids reading it, since anyone can see its size.
 pub fn read(path: Path, name: Str) -> List<u8> {
   claim before io.Folder.read(folder, asked, _) {
     asked == name and any io.Folder.open_to_read(from) returned opened {
@@ -156,7 +156,6 @@ pub fn read(path: Path, name: Str) -> List<u8> {
   ask_disk(path, max_answer_time, () => {
     folder = io.Folder.open_to_read(path)
     folder.read(name, max_file_bytes) catch e {
-      // A log is often for its owner's eyes only, but anyone can see its size.
       if e.reason is :denied and folder.stat(name) is some(found) and found.size > max_file_bytes {
         fail folder.error(name, :too_large)
       }

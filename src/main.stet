@@ -17,9 +17,9 @@ import ./pace
 import ./pump { Limits }
 import ./pump_lock { PumpLock, TakenOver }
 import ./reading { Measure }
+import ./skips { SkipHistory, Skips }
 import ./trim { TrimGain, TrimLimit, Trimming }
 import ./unread { Unread, UnreadFiles }
-import ./warned { Warned, WarnedFiles }
 
 // Nothing reaches the command file but the loop's commands, so the loop's claims cover them all.
 claim never uses files except [files.read, io.lock, command_file.save, pace.save]
@@ -166,7 +166,7 @@ fn serve(options: Options) -> u8 {
     else => none
   }
 
-  with Log, Backlog = JsonLog.open(), Unread = UnreadFiles.new(), Warned = WarnedFiles.new() {
+  with Log, Backlog = JsonLog.open(), Unread = UnreadFiles.new(), Skips = SkipHistory.new() {
     logging.info("started", [("rate", "{state.command.strokes_per_minute}")])
     _ = sockets.until_signal([:int, :term, :hup], 5s, () => {
       tasks.cancel_when(
