@@ -7,7 +7,7 @@ import ./command_file { Command }
 import ./controller { Controller, Step }
 import ./dose { Trim }
 import ./drop_folder
-import ./intake { Intake }
+import ./intake
 import ./pace
 import ./pump_lock { PumpLock }
 import ./reading
@@ -88,11 +88,11 @@ pub fn run(
   // The loop can't idle or hurry. Each wait is followed by a step, or by another try at a failed
   // write. No two steps share a wait, and what a step decides is sent before the next wait. Only
   // the first wait may be short, since an earlier run may have begun it.
-  claim before Intake.collect(_, current, duration) {
-    (if Intake.collect called { duration == step_every } else { duration <= step_every })
+  claim before intake.collect(_, current, duration) {
+    (if intake.collect called { duration == step_every } else { duration <= step_every })
       and last send(_, sent) returned _
       and sent == current.command
-      and after Intake.collect returned _ { Controller.step called or send called }
+      and after intake.collect returned _ { Controller.step called or send called }
   }
 
   claim before send(_, _) {
@@ -102,7 +102,7 @@ pub fn run(
   claim before Controller.step(current, _) {
     last send(_, sent) returned true
       and sent == current.command
-      and after Controller.step returned _ { Intake.collect called }
+      and after Controller.step returned _ { intake.collect called }
   }
 
   // The time that's kept for the next run is that of a command which the pump is sure to have.
@@ -129,16 +129,15 @@ pub fn run(
   claim before Controller.step(_, now) {
     last Clock.monotonic returned monotonic
       and now == monotonic
-      and after Intake.collect returned _ { Clock.monotonic called }
+      and after intake.collect returned _ { Clock.monotonic called }
   }
 
-  var inbox = Intake.new(readings)
   var is_sent = send(pump_folder, state.command, edit lock), was_stale = false
 
   // The first wait is what's left of the one that began at the last step, in whichever run.
   since = pace.waiting_since(last_step, Clock.now())
   if is_sent { pace.save(pump_folder, state.command, since) }
-  inbox.take_first_look(edit state, step_every)
+  intake.first_look(readings, edit state, step_every)
   var wait = pace.time_left(since, Clock.now(), step_every)
 
   loop {
@@ -146,9 +145,9 @@ pub fn run(
       and previous == state.command
       and is_written == is_sent
     invariant state.settings == settings and intake.is_fed_by_offers(old state, state)
-    invariant if Intake.collect called { wait == step_every } else { wait <= step_every }
+    invariant if intake.collect called { wait == step_every } else { wait <= step_every }
 
-    inbox.collect(edit state, wait)
+    intake.collect(readings, edit state, wait)
     wait = step_every
     if tasks.is_canceled() { return }
 

@@ -10,10 +10,6 @@ import ./unread { Unread }
 // That's ample for a small folder. A large or slow one mustn't use up the whole of a short run.
 const max_first_look = 500ms
 
-pub unique type Intake { folder: Path }
-
-pub fn Intake.new(folder: Path) -> Intake { Intake { folder } }
-
 pub fn now() -> Now {
   claim last Clock.now returned wall and result.wall == wall
   claim last Clock.monotonic returned monotonic and result.monotonic == monotonic
@@ -34,17 +30,18 @@ pub spec fn is_fed_by_offers(was: Controller, state: Controller) -> Bool {
       })
 }
 
-// Takes in the files that are there at the start, so that they come before a step that's due at
-// once. It reads for at most `duration` once they're listed, and leaves the rest for `collect`.
-pub fn Intake.take_first_look(edit self, edit state: Controller, duration: Duration) {
+// Reads the files that are there at the start, so that they come before a step that's due at once.
+// Any that it has no time for are left for `collect`.
+pub fn first_look(folder: Path, edit state: Controller, duration: Duration) {
   claim state.command == old state.command and state.settings == old state.settings
   claim is_fed_by_offers(old state, state)
 
   drop_folder.check_watch()
-  tasks.limit_waits(max_first_look, () => @take_in_listing(edit state, duration))
+  tasks.limit_waits(max_first_look, () => drain_listing(folder, edit state, duration))
 }
 
-fn Intake.take_in_listing(edit self, edit state: Controller, duration: Duration) {
+// Waits for the listing, and then reads files until there are none left or `duration` has passed.
+fn drain_listing(folder: Path, edit state: Controller, duration: Duration) {
   claim state.command == old state.command and state.settings == old state.settings
   claim is_fed_by_offers(old state, state)
 
@@ -53,12 +50,13 @@ fn Intake.take_in_listing(edit self, edit state: Controller, duration: Duration)
   while not tasks.is_canceled() and Clock.monotonic() < deadline and Unread.first() is not none {
     invariant is_fed_by_offers(old state, state)
 
-    @take_in_next(edit state)
+    handle_next_file(folder, edit state)
   }
 }
 
-// Takes in readings for `duration`, or until the task is canceled. The rest wait for the next call.
-pub fn Intake.collect(edit self, edit state: Controller, duration: Duration) {
+// Reads files as they land, for `duration` or until the task is canceled. The rest wait for the
+// next call.
+pub fn collect(folder: Path, edit state: Controller, duration: Duration) {
   // Taking readings in never changes the rate. Only the next step can.
   claim state.command == old state.command and state.settings == old state.settings
   claim is_fed_by_offers(old state, state)
@@ -72,16 +70,17 @@ pub fn Intake.collect(edit self, edit state: Controller, duration: Duration) {
     time_left = deadline - Clock.monotonic()
     if time_left <= 0s { return }
     _ = unread.changed.wait_until(time_left, () => Unread.first() is not none)
-    @take_in_next(edit state)
+    handle_next_file(folder, edit state)
   }
 }
 
-fn Intake.take_in_next(edit self, edit state: Controller) {
+// Offers the first unread file, if there is one, logs what came of it and crosses it off.
+fn handle_next_file(folder: Path, edit state: Controller) {
   claim state.command == old state.command and state.settings == old state.settings
   claim is_fed_by_offers(old state, state)
 
   if Unread.first() is some(arrival) {
-    skips.report(arrival, @offer_file(edit state, arrival.name))
+    skips.report(arrival, offer_file(folder, arrival.name, edit state))
 
     // A read that was cut short is tried again.
     if not tasks.is_canceled() { Unread.remove(arrival) }
@@ -90,7 +89,7 @@ fn Intake.take_in_next(edit self, edit state: Controller) {
   if Unread.first() is none { skips.report_old_readings() }
 }
 
-fn Intake.offer_file(self, edit state: Controller, name: Str) -> Outcome {
+fn offer_file(folder: Path, name: Str, edit state: Controller) -> Outcome {
   claim state.command == old state.command and state.settings == old state.settings
   claim is_fed_by_offers(old state, state)
 
@@ -99,7 +98,7 @@ fn Intake.offer_file(self, edit state: Controller, name: Str) -> Outcome {
   claim after drop_folder.read returned _ { reading.parse called }
   claim after reading.parse returned _ { Controller.offer called }
 
-  contents = drop_folder.read(@folder, name) catch e { return :unreadable(e.reason) }
+  contents = drop_folder.read(folder, name) catch e { return :unreadable(e.reason) }
   sample = reading.parse(contents) catch defect { return :defective(contents, defect) }
   replaced = state.waiting?.sample.taken_at
   state.offer(sample, now()) catch refusal { return :refused(contents, refusal) }
