@@ -21,6 +21,22 @@ const check_is_due = tasks.Notify.new()
 // The path now leads to another folder.
 data Replaced {}
 
+// Logs that the watch has begun or been lost. A loss is logged once, however many tries fail.
+type WatchLog { has_reported_loss: Bool = false }
+
+fn WatchLog.report_watching(edit self, path: Path) {
+  @has_reported_loss = false
+  logging.info("watching for readings", [("folder", "{path.display()}")])
+}
+
+fn WatchLog.report_loss(edit self, cause: io.Error) {
+  if not @has_reported_loss {
+    logging.error("can't watch for readings", [("reason", "{cause}")])
+  }
+
+  @has_reported_loss = true
+}
+
 // Hidden names are for files that are still being copied in.
 fn is_hidden(name: Str) -> Bool { name.starts_with(".") }
 
@@ -40,27 +56,28 @@ pub fn check_watch() { check_is_due.wake_all() }
 
 fn wait_for_check() -> Bool { check_is_due.wait() is :woke }
 
-// Adds each file that lands to Unread, from the first `check_watch` until its task is canceled.
+// Adds each file that lands to Unread, from the first `check_watch` until its task is canceled. A
+// watch that's lost starts again at the next check.
 pub fn keep_watching(path: Path) {
-  var has_reported_loss = false, is_replaced = false
-  while is_replaced or wait_for_check() {
-    is_replaced = false
-    watch(path, edit has_reported_loss) catch e {
+  var log = WatchLog {}
+  while wait_for_check() {
+    watch_path(path, edit log) catch cause {
       Unread.clear()
-      if tasks.is_canceled() { return }
-      match e {
-        Replaced(_) => is_replaced = true
-        io.Error(cause) => if not replace(edit has_reported_loss, true) {
-          logging.error("can't watch for readings", [("reason", "{cause}")])
-        }
-      }
+      if not tasks.is_canceled() { log.report_loss(cause) }
     }
+  }
+}
+
+// Watches whichever folder `path` leads to. If that's replaced, it moves to the new one at once.
+fn watch_path(path: Path, edit log: WatchLog) {
+  while not tasks.is_canceled() {
+    watch_folder(path, edit log) catch Replaced(_) { Unread.clear() }
   }
 }
 
 // Watches the folder that's at `path` now, and fails once that watch is of no more use. This isn't
 // a TreeWatch, since that reports nothing while it makes listings of its own.
-fn watch(path: Path, edit has_reported_loss: Bool) {
+fn watch_folder(path: Path, edit log: WatchLog) {
   folder = identify(path)
 
   // The watch starts before the listing, so that no file can land unseen between the two.
@@ -74,8 +91,7 @@ fn watch(path: Path, edit has_reported_loss: Bool) {
   _ = tasks.all(
     () => {
       list(path)
-      has_reported_loss = false
-      logging.info("watching for readings", [("folder", "{path.display()}")])
+      log.report_watching(path)
       while unread.changed.wait_until(forever, () => Unread.is_listing_due()) { list(path) }
     },
     () => keep_taking_notices(watcher, path),

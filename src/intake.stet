@@ -36,6 +36,8 @@ pub fn first_look(folder: Path, edit state: Controller, duration: Duration) {
   claim state.command == old state.command and state.settings == old state.settings
   claim is_fed_by_offers(old state, state)
 
+  // The watch lists the folder as it starts. Asking makes that listing due before it has begun.
+  Unread.ask_for_listing()
   drop_folder.check_watch()
   tasks.limit_waits(max_first_look, () => drain_listing(folder, edit state, duration))
 }

@@ -31,8 +31,7 @@ pub type UnreadFiles {
   is_under_way: Bool = false,  // The last one hasn't ended.
 }
 
-// The first listing is due from the start, though the watch has yet to begin it.
-pub fn UnreadFiles.new() -> UnreadFiles { UnreadFiles { is_due: true } }
+pub fn UnreadFiles.new() -> UnreadFiles { UnreadFiles {} }
 
 fn UnreadFiles.add_noticed(edit self, notices: Map<Text, Notice>) {
   for name, notice in notices { @noticed.push_back(Arrival { name, notice }) }
