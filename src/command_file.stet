@@ -1,5 +1,6 @@
-// The file that the pump controller reads. It's also all that's remembered between runs, so one
-// atomic save keeps the rate, the trim and the reading behind them in step.
+// The file that the pump controller reads. The next run carries on from it too, so one atomic save
+// keeps the rate, the trim and the reading behind them in step. The only other thing that's
+// remembered between runs is the time of the last step, which pace.stet keeps.
 import io
 import json { Json }
 import ./dose { Billionths, Rate }

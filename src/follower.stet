@@ -8,7 +8,7 @@ import ./controller { Controller, Step }
 import ./dose { Trim }
 import ./drop_folder
 import ./intake
-import ./pace
+import ./pace { Pace }
 import ./pump_lock { PumpLock }
 import ./reading
 
@@ -16,13 +16,13 @@ pub fn run(
   edit state: Controller,
   readings: Path,
   pump_folder: Path,
-  step_every: Duration,
-  last_step: Moment?,
+  edit pace: Pace,
   edit lock: PumpLock,
 ) {
   proved require state.waiting is none
   spec settings = (old state).settings
   spec limits = settings.limits
+  spec step_every = (old pace).step_every
 
   claim before send(folder, next) {
     folder == pump_folder
@@ -106,7 +106,7 @@ pub fn run(
   }
 
   // The time that's kept for the next run is that of a command which the pump is sure to have.
-  claim before pace.save(folder, command, _) {
+  claim before Pace.save(_, folder, command) {
     folder == pump_folder and last send(_, sent) returned true and sent == command
   }
 
@@ -132,23 +132,20 @@ pub fn run(
       and after intake.collect returned _ { Clock.monotonic called }
   }
 
-  var is_sent = send(pump_folder, state.command, edit lock), was_stale = false
-
-  // The first wait is what's left of the one that began at the last step, in whichever run.
-  since = pace.waiting_since(last_step, Clock.now())
-  if is_sent { pace.save(pump_folder, state.command, since) }
-  intake.first_look(readings, edit state, step_every)
-  var wait = pace.time_left(since, Clock.now(), step_every)
+  var is_sent = send_and_begin_wait(pump_folder, state.command, edit pace, edit lock)
+  intake.first_look(readings, edit state, pace.step_every)
+  var wait = pace.time_left(), was_stale = false
 
   loop {
     invariant last send(_, previous) returned is_written
       and previous == state.command
       and is_written == is_sent
     invariant state.settings == settings and intake.is_fed_by_offers(old state, state)
+    invariant pace.step_every == step_every
     invariant if intake.collect called { wait == step_every } else { wait <= step_every }
 
     intake.collect(readings, edit state, wait)
-    wait = step_every
+    wait = pace.step_every
     if tasks.is_canceled() { return }
 
     time = Clock.monotonic()
@@ -158,9 +155,21 @@ pub fn run(
     // After a failed write, the pump may have either rate. Any further step could be two caps away
     // from it, so the same command is sent until it gets through.
     if is_sent { log_step(state.step(time) else continue) }
-    is_sent = send(pump_folder, state.command, edit lock)
-    if is_sent { pace.save(pump_folder, state.command, Clock.now()) }
+    is_sent = send_and_begin_wait(pump_folder, state.command, edit pace, edit lock)
   }
+}
+
+// Returns what `send` does.
+fn send_and_begin_wait(
+  pump_folder: Path,
+  command: Command,
+  edit pace: Pace,
+  edit lock: PumpLock,
+) -> Bool {
+  is_sent = send(pump_folder, command, edit lock)
+  pace.begin_wait()
+  if is_sent { pace.save(pump_folder, command) }
+  is_sent
 }
 
 // Returns whether the command is sure to be in the file.

@@ -13,7 +13,7 @@ import ./drop_folder
 import ./follower
 import ./intake
 import ./json_log { Backlog, JsonLog }
-import ./pace
+import ./pace { Pace }
 import ./pump { Limits }
 import ./pump_lock { PumpLock, TakenOver }
 import ./reading { Measure }
@@ -22,10 +22,10 @@ import ./trim { TrimGain, TrimLimit, Trimming }
 import ./unread { Unread, UnreadFiles }
 
 // Nothing reaches the command file but the loop's commands, so the loop's claims cover them all.
-claim never uses files except [files.read, io.lock, command_file.save, pace.save]
+claim never uses files except [files.read, io.lock, command_file.save, Pace.save]
 claim never uses command_file.save except [follower.send]
 claim never uses follower.send except [follower.run]
-claim never uses pace.save except [follower.run]
+claim never uses Pace.save except [follower.run]
 claim never uses follower.run except [serve]
 
 // Sets a sulfite pump's stroke rate from analyzer readings. Rates are in strokes per minute.
@@ -83,7 +83,7 @@ fn refuse_to_start(reason: LogLine) -> u8 { io.report(1, "dose-follower: {reason
 fn serve(options: Options) -> u8 {
   // The loop starts once, and every one of the operator's options reaches it unchanged.
   claim follower.run.calls.size <= 1
-  claim before follower.run(start, drop_path, pump_path, step_every) {
+  claim before follower.run(start, drop_path, pump_path, pace) {
     limits = start.settings.limits
     dosing = start.settings.dosing
     trimming = start.settings.trimming
@@ -100,7 +100,7 @@ fn serve(options: Options) -> u8 {
       and trimming.gain == options.trim_gain
       and trimming.idle_flow == options.idle_flow
       and start.settings.stale_after == options.stale_after
-      and step_every == options.step_every
+      and pace.step_every == options.step_every
       and drop_path == options.readings.path()
       and pump_path == options.pump.path()
   }
@@ -159,25 +159,13 @@ fn serve(options: Options) -> u8 {
     Controller.new(options.settings(), intake.now())
   }
 
-  // A first command that moves the rate, to meet new limits, is a step in itself.
-  last_step = match saved {
-    some(command) if command.strokes_per_minute == state.command.strokes_per_minute =>
-      pace.load(pump_folder, command)
-    else => none
-  }
+  var pace = Pace.resume(pump_folder, options.step_every, saved, state.command)
 
   with Log, Backlog = JsonLog.open(), Unread = UnreadFiles.new(), Skips = SkipHistory.new() {
     logging.info("started", [("rate", "{state.command.strokes_per_minute}")])
     _ = sockets.until_signal([:int, :term, :hup], 5s, () => {
       tasks.cancel_when(
-        () => follower.run(
-          edit state,
-          readings,
-          pump_folder,
-          options.step_every,
-          last_step,
-          edit lock,
-        ),
+        () => follower.run(edit state, readings, pump_folder, edit pace, edit lock),
         () => {
           _ = tasks.all(() => drop_folder.keep_watching(readings), json_log.keep_flushing)
         },
