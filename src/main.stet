@@ -6,7 +6,7 @@ import io
 import logging
 import sockets
 import tasks
-import ./command_file
+import ./command_file { Command }
 import ./controller { Controller, OutOfReach, Settings }
 import ./dose { Dosing, Gain, MaxDose, Rate, Ratio, StrokeMass }
 import ./drop_folder
@@ -78,8 +78,13 @@ fn Options.settings(self) -> Settings {
   }
 }
 
-fn refuse_to_start(reason: LogLine) -> u8 { io.report(1, "dose-follower: {reason}") }
+data CantStart { reason: LogLine }
 
+CantStart is Shown {
+  fn text(self) -> LogLine { @reason }
+}
+
+// Takes up the pump where the last run left it, and commands it until stopped.
 fn serve(options: Options) -> u8 {
   // The loop starts once, and every one of the operator's options reaches it unchanged.
   claim follower.run.calls.size <= 1
@@ -133,44 +138,47 @@ fn serve(options: Options) -> u8 {
       }
   }
 
-  readings = options.readings.path()
   pump_folder = options.pump.path()
-  if io.is_same_file(readings, pump_folder) {
-    return cli.report(
-      cli.invalid("dose-follower", "--readings and --pump must be different folders")
-    )
-  }
-
-  var lock = PumpLock.acquire(pump_folder) catch io.Error { reason: :busy, .. } {
-    return refuse_to_start("another copy is already commanding this pump")
-  }
-
-  saved = command_file.load(pump_folder) catch e {
-    return refuse_to_start("can't tell the pump's rate from command.json: {e}")
-  }
-
-  var state = if saved is some(command) {
-    Controller.resume(options.settings(), command, intake.now()) catch OutOfReach(e) {
-      return refuse_to_start(
-        "the pump is at {e.rate}, and reaching its limits takes a --max-step of {e.step_needed}"
-      )
-    }
-  } else {
-    Controller.new(options.settings(), intake.now())
-  }
-
+  var lock = lock_pump(pump_folder)
+  saved = load_command(pump_folder)
+  var state = starting_state(options.settings(), saved)
   var pace = Pace.resume(pump_folder, options.step_every, saved, state.command)
+  follow_with_log(options, edit state, edit pace, edit lock)
+}
 
-  with Log, Backlog = JsonLog.open(), Unread = UnreadFiles.new(), Skips = SkipHistory.new() {
+fn lock_pump(folder: Path) -> PumpLock {
+  PumpLock.acquire(folder) catch io.Error { reason: :busy, .. } {
+    fail CantStart { reason: "another copy is already commanding this pump" }
+  }
+}
+
+fn load_command(folder: Path) -> Command? {
+  command_file.load(folder) catch e {
+    fail CantStart { reason: "can't tell the pump's rate from command.json: {e}" }
+  }
+}
+
+fn starting_state(settings: Settings, saved: Command?) -> Controller {
+  command = saved else return Controller.new(settings, intake.now())
+  Controller.resume(settings, command, intake.now()) catch OutOfReach { rate, step_needed } {
+    fail CantStart {
+      reason: "the pump is at {rate}, and reaching its limits takes a --max-step of {step_needed}",
+    }
+  }
+}
+
+// Opens the log, and says there how the run began and ended. Returns the exit code.
+fn follow_with_log(
+  options: Options,
+  edit state: Controller,
+  edit pace: Pace,
+  edit lock: PumpLock,
+) -> u8 {
+  proved require state.waiting is none
+
+  with Log, Backlog = JsonLog.open() {
     logging.info("started", [("rate", "{state.command.strokes_per_minute}")])
-    _ = sockets.until_signal([:int, :term, :hup], 5s, () => {
-      tasks.cancel_when(
-        () => follower.run(edit state, readings, pump_folder, edit pace, edit lock),
-        () => {
-          _ = tasks.all(() => drop_folder.keep_watching(readings), json_log.keep_flushing)
-        },
-      )
-    }) catch TakenOver(_) {
+    follow_until_signal(options, edit state, edit pace, edit lock) catch TakenOver(_) {
       logging.error("another copy has taken over this pump, or its command was replaced")
       json_log.finish()
       return 1
@@ -183,10 +191,42 @@ fn serve(options: Options) -> u8 {
   0
 }
 
+// Runs the loop, with the tasks that watch the drop folder and flush the log beside it.
+fn follow_until_signal(
+  options: Options,
+  edit state: Controller,
+  edit pace: Pace,
+  edit lock: PumpLock,
+) {
+  proved require state.waiting is none
+
+  readings = options.readings.path()
+  with Unread = UnreadFiles.new(), Skips = SkipHistory.new() {
+    _ = sockets.until_signal([:int, :term, :hup], 5s, () => {
+      tasks.cancel_when(
+        () => follower.run(edit state, readings, options.pump.path(), edit pace, edit lock),
+        () => {
+          _ = tasks.all(() => drop_folder.keep_watching(readings), json_log.keep_flushing)
+        },
+      )
+    })
+  }
+}
+
 fn main() -> u8 {
   claim serve.calls.size <= 1
   claim before serve(given) { last cli.read<Options> returned given }
 
   options = cli.read<Options>("dose-follower") catch e { return cli.report(e) }
-  serve(options) catch e { refuse_to_start("{e}") }
+  {
+    if io.is_same_file(options.readings.path(), options.pump.path()) {
+      return cli.report(
+        cli.invalid("dose-follower", "--readings and --pump must be different folders")
+      )
+    }
+
+    serve(options)
+  } catch e {
+    io.report(1, "dose-follower: {e}")
+  }
 }
