@@ -1,6 +1,8 @@
 // Decides what the pump is told at each step. It uses no ports: its caller says what time it is.
+part controller_spec
+
 import ./command_file { Command }
-import ./dose { Billionths, Dosing, Rate, Trim }
+import ./dose { Billionths, Dosing, Rate, Trim, billionths_in }
 import ./pump { Limits }
 import ./reading { Reading }
 import ./trim { Trimming }
@@ -52,10 +54,6 @@ pub data Step {
   dose_over_ceiling: Billionths? = none,  // The reading's dose before the cut, if it was cut.
 }
 
-pub spec fn is_later(taken_at: Moment, than: Moment?) -> Bool {
-  if than is some(other) { taken_at > other } else { true }
-}
-
 // Starts a pump that has never been given a command.
 pub fn Controller.new(settings: Settings, now: Now) -> Controller {
   claim result.settings == settings and result.waiting is none
@@ -71,16 +69,6 @@ pub fn Controller.new(settings: Settings, now: Now) -> Controller {
 
 // The limits have been changed, and no one step can bring the pump's rate within them.
 pub data OutOfReach { rate: Rate, step_needed: Rate }
-
-// Whether the timeout counts from the saved reading's arrival, or from its date if that's all that
-// was saved. If there's no telling how long ago that was, it has run out already.
-pub spec fn Controller.keeps_timeout(self, saved: Command, now: Now) -> Bool {
-  if (saved.received_at else saved.latest_reading) is some(since) and since <= now.wall {
-    @stale_at == now.monotonic + (@settings.stale_after - (now.wall - since))
-  } else {
-    @stale_at <= now.monotonic
-  }
-}
 
 // Carries on from the command that an earlier run left.
 pub fn Controller.resume(settings: Settings, saved: Command, now: Now) -> Controller {
@@ -151,29 +139,6 @@ pub fn Controller.offer(edit self, sample: Reading, now: Now) {
 
 pub fn Controller.is_stale(self, now: MonotonicTime) -> Bool { now >= @stale_at }
 
-// Whether `next`, which follows `was` on this reading, has the trim that README's rules give.
-pub spec fn Settings.teaches(self, was: Command, sample: Reading, next: Command) -> Bool {
-  gap = @dosing.setpoint_ppm.units - sample.residual_ppm.units
-  wanted = @dosing.wanted_rate(sample, Trim(was.trim_mg_l))
-  rate = next.strokes_per_minute
-  if was.latest_reading is some(previous)
-      and sample.taken_at - previous <= @stale_after
-      and sample.flow_m3h > @trimming.idle_flow
-      and not @dosing.is_over_ceiling(
-        min(@dosing.formula(sample, was.trim_mg_l), @dosing.formula(sample, 0))
-      )
-      and (if gap > 0 {
-        wanted <= rate < @limits.max_rate
-          and @dosing.has_room_above(@dosing.formula(sample, was.trim_mg_l))
-      } else {
-        @limits.min_rate < rate <= wanted
-      }) {
-    next.trim_mg_l.units == @trimming.formula(was.trim_mg_l, gap, sample.taken_at - previous)
-  } else {
-    next.trim_mg_l == was.trim_mg_l
-  }
-}
-
 // Moves the rate one step. Returns none if there's nothing to act on, and the command is unchanged.
 pub fn Controller.step(edit self, now: MonotonicTime) -> Step? {
   spec limits = (old @settings).limits
@@ -235,8 +200,8 @@ pub fn Controller.step(edit self, now: MonotonicTime) -> Step? {
   // trim isn't to blame for it. So however long such readings last, they leave no mark on the trim.
   claim if old @waiting is some(next)
       and @settings.dosing.max_dose is some(most)
-      and @settings.dosing.formula(next.sample, was.trim_mg_l) > 1_000_000 * most.units
-      and @settings.dosing.formula(next.sample, 0) > 1_000_000 * most.units {
+      and @settings.dosing.formula(next.sample, was.trim_mg_l) > billionths_in(most)
+      and @settings.dosing.formula(next.sample, 0) > billionths_in(most) {
     @command.trim_mg_l == was.trim_mg_l
   }
 

@@ -1,6 +1,8 @@
 // The part of the dose that's learned, which makes up for losses that the formula doesn't know
 // about.
-import ./dose { Billionths, Gap, Trim }
+part trim_spec
+
+import ./dose { Billionths, Gap, Trim, billionths_in, to_billionths }
 import ./reading { Measure, Thousandths }
 
 pub type TrimLimit = Thousandths where 0 <= it <= 100
@@ -12,12 +14,7 @@ pub data Trimming {
   idle_flow: Measure,  // Nothing is learned at or below this flow.
 }
 
-// A trim's units are billionths, and its limit's are thousandths.
-pub spec fn Trimming.allows(self, trim: Billionths) -> Bool {
-  -1_000_000 * @limit.units <= trim.units <= 1_000_000 * @limit.units
-}
-
-fn Trimming.largest(self) -> Trim { Billionths.units(@limit.units * 1_000_000) }
+fn Trimming.largest(self) -> Trim { to_billionths(@limit) }
 
 pub fn Trimming.is_at_limit(self, trim: Trim) -> Bool { trim.abs() == @largest() }
 
@@ -27,19 +24,10 @@ pub fn Trimming.nearest(self, wanted: Billionths) -> Trim {
   claim if @allows(wanted) {
     result == wanted
   } else {
-    result.units == wanted.units.sign() * 1_000_000 * @limit.units
+    result.units == wanted.units.sign() * billionths_in(@limit)
   }
 
   min(max(wanted, -@largest()), @largest())
-}
-
-// README's formula for the new trim, in billionths. The gap is in thousandths.
-pub spec fn Trimming.formula(self, trim: Billionths, gap: Int, elapsed: Duration) -> Int {
-  micros_an_hour = 3_600_000_000
-  exact = 1000 * @gain.units * gap * elapsed.micros()
-  size = (2 * max(exact, -exact) + micros_an_hour) / (2 * micros_an_hour)
-  moved = if exact < 0 { trim.units - size } else { trim.units + size }
-  min(max(moved, -1_000_000 * @limit.units), 1_000_000 * @limit.units)
 }
 
 // Returns the trim after `gap` has lasted for `elapsed`.
