@@ -41,17 +41,18 @@ pub table Refusal | message: LogLine {
   in_the_future   | "it's dated further ahead than the stale timeout"
 }
 
-pub type Cause = reading(sample: Reading, wanted: Rate) | stale
-
 // `target` is within the pump's limits. The step was capped if `to` falls short of it.
-pub data Step {
-  cause: Cause,
-  from: Rate,
-  to: Rate,
-  target: Rate,
-  trim: Billionths,  // As the step left it.
-  has_moved_trim_to_limit: Bool = false,
-  dose_over_ceiling: Billionths? = none,  // The reading's dose before the cut, if it was cut.
+pub data Step { cause: Cause, from: Rate, to: Rate, target: Rate }
+
+pub type Cause = reading(UsedReading) | stale
+
+// What a reading called for, and what it did to the trim.
+pub data UsedReading {
+  sample: Reading,
+  wanted: Rate,
+  dose_before_cut: Billionths?,  // It's none unless the ceiling cut the dose.
+  trim: Trim,                    // As the step left it.
+  has_moved_trim_to_limit: Bool,
 }
 
 // Starts a pump that has never been given a command.
@@ -172,13 +173,18 @@ pub fn Controller.step(edit self, now: MonotonicTime) -> Step? {
       and not @settings.dosing.overfeeds(sample.flow_m3h, @command.strokes_per_minute)
   }
 
-  // A step reports a cut just when it uses a reading whose dose was cut.
-  claim result?.dose_over_ceiling
-    == if now < @stale_at and old @waiting is some(next) {
-      @settings.dosing.dose_over_ceiling(next.sample, Trim(was.trim_mg_l))
-    } else {
-      none
-    }
+  // A step reports a cut just when it uses a reading whose dose was cut, and gives that dose.
+  claim if now < @stale_at and old @waiting is some(next) {
+    uncut = @settings.dosing.formula(next.sample, was.trim_mg_l)
+    result is some(Step { cause: :reading(used), .. })
+      and if used.dose_before_cut is some(reported) {
+        reported.units == uncut and not @settings.dosing.allows(uncut)
+      } else {
+        @settings.dosing.allows(uncut)
+      }
+  } else {
+    result is none or result is some(Step { cause: :stale, .. })
+  }
 
   // The trim never winds up. It only rises while the residual is low and the pump and the ceiling
   // have room for more, and only falls while the residual is high and the pump has room to give
@@ -210,25 +216,50 @@ pub fn Controller.step(edit self, now: MonotonicTime) -> Step? {
   claim never panics
 
   waiting = @waiting.take()
-  if @is_stale(now) {
-    if @command.strokes_per_minute == @settings.limits.safe_rate { return none }
-    return @move_toward(@settings.limits.safe_rate, :stale)
-  }
+  if @is_stale(now) { @step_toward_safe_rate() } else { @step_on(try waiting) }
+}
 
-  used = try waiting
-  before = @command
-  wanted = @settings.dosing.wanted_rate(used.sample, Trim(before.trim_mg_l))
-  step = @move_toward(@settings.limits.nearest(wanted), :reading(used.sample, wanted))
-  learned = @settings.trim_after(before, used.sample, wanted, step.to)
+fn Controller.step_toward_safe_rate(edit self) -> Step? {
+  from = @command.strokes_per_minute
+  target = @settings.limits.safe_rate
+  if from == target { return none }
+
+  to = @settings.limits.step_toward(from, target)
+  @command.strokes_per_minute = to
+  Step { cause: :stale, from, to, target }
+}
+
+fn Controller.step_on(edit self, received: Received) -> Step {
+  proved require @waiting is none
+
+  Settings { limits, dosing, trimming, .. } = @settings
+  sample = received.sample
+  from = @command.strokes_per_minute
+  old_trim = Trim(@command.trim_mg_l)
+
+  wanted = dosing.wanted_rate(sample, old_trim)
+  target = limits.nearest(wanted)
+  to = limits.step_toward(from, target)
+  new_trim = @settings.trim_after(@command, sample, wanted, to)
 
   // The trim and the reading's date go in one command, so no crash can save one without the other.
-  @command.trim_mg_l = learned
-  @command.latest_reading = used.sample.taken_at
-  @command.received_at = used.at
+  @command = Command {
+    strokes_per_minute: to,
+    latest_reading: sample.taken_at,
+    received_at: received.at,
+    trim_mg_l: new_trim,
+  }
 
-  has_moved_trim_to_limit = learned != before.trim_mg_l and @settings.trimming.is_at_limit(learned)
-  dose_over_ceiling = @settings.dosing.dose_over_ceiling(used.sample, Trim(before.trim_mg_l))
-  Step { ..step, trim: learned, has_moved_trim_to_limit, dose_over_ceiling }
+  is_cut = dosing.level(sample, old_trim) is :over_ceiling
+  used = UsedReading {
+    sample,
+    wanted,
+    dose_before_cut: if is_cut { dosing.uncut_dose(sample, old_trim) } else { none },
+    trim: new_trim,
+    has_moved_trim_to_limit: new_trim != old_trim and trimming.is_at_limit(new_trim),
+  }
+
+  Step { cause: :reading(used), from, to, target }
 }
 
 // Returns the trim after a step from `before` to `rate`, on a reading that called for `wanted`.
@@ -241,21 +272,13 @@ fn Settings.trim_after(self, before: Command, sample: Reading, wanted: Rate, rat
   if elapsed > @stale_after or sample.flow_m3h <= @trimming.idle_flow { return kept }
 
   // Such a reading may be false, as in an air leak, and the gap would then come from the overdose.
-  if @dosing.is_cut_even_untrimmed(sample, kept) { return kept }
+  level = @dosing.level(sample, kept)
+  if level is :over_ceiling and @dosing.level(sample, 0) is :over_ceiling { return kept }
 
   // A gap that the pump is held back from closing would wind the trim up.
+  may_rise = wanted <= rate < @limits.max_rate and level is :under_ceiling
+  may_fall = @limits.min_rate < rate <= wanted
   adjusted = @trimming.adjusted(kept, @dosing.gap(sample), elapsed)
-  if adjusted > kept and (rate < wanted or rate == @limits.max_rate) { return kept }
-  if adjusted > kept and @dosing.is_at_ceiling(sample, kept) { return kept }
-  if adjusted < kept and (rate > wanted or rate == @limits.min_rate) { return kept }
-  adjusted
-}
-
-fn Controller.move_toward(edit self, target: Rate, cause: Cause) -> Step {
-  proved require @settings.limits.allows(target)
-
-  from = @command.strokes_per_minute
-  to = @settings.limits.step_toward(from, target)
-  @command.strokes_per_minute = to
-  Step { cause, from, to, target, trim: @command.trim_mg_l }
+  is_allowed = if adjusted > kept { may_rise } else { may_fall }
+  if is_allowed { adjusted } else { kept }
 }

@@ -25,9 +25,7 @@ pub spec fn Settings.teaches(self, was: Command, sample: Reading, next: Command)
   if was.latest_reading is some(previous)
       and sample.taken_at - previous <= @stale_after
       and sample.flow_m3h > @trimming.idle_flow
-      and not @dosing.is_over_ceiling(
-        min(@dosing.formula(sample, was.trim_mg_l), @dosing.formula(sample, 0))
-      )
+      and @dosing.allows(min(@dosing.formula(sample, was.trim_mg_l), @dosing.formula(sample, 0)))
       and (if gap > 0 {
         wanted <= rate < @limits.max_rate
           and @dosing.has_room_above(@dosing.formula(sample, was.trim_mg_l))

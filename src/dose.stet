@@ -27,9 +27,12 @@ pub data Dosing {
   max_dose: MaxDose?,     // The ceiling on the dose, in mg/L, if there is one.
 }
 
+// Where a dose lies against the ceiling. If there's no ceiling, every dose is under it.
+pub type Level = under_ceiling | at_ceiling | over_ceiling
+
 const billionths_per_thousandth = 1_000_000
 
-pub fn to_billionths(value: Thousandths) -> Billionths {
+pub fn to_billionths(value: Measure) -> Billionths {
   Billionths.units(value.units * billionths_per_thousandth)
 }
 
@@ -37,7 +40,9 @@ pub fn Dosing.gap(self, sample: Reading) -> Gap { @setpoint_ppm - sample.residua
 
 // Returns the sulfite to add to each liter of feedwater if there were no ceiling, in mg. Billionths
 // are small enough that nothing is rounded.
-fn Dosing.uncut_dose(self, sample: Reading, trim: Trim) -> Billionths {
+pub fn Dosing.uncut_dose(self, sample: Reading, trim: Trim) -> Billionths {
+  claim result.units == @formula(sample, trim)
+
   // Thousandths of a ppb are millionths of a mg/L, while those of a ppm are a thousand times that.
   demand = @ratio.units * sample.oxygen_ppb.units
   correction = @gain.units * @gap(sample).units * 1000
@@ -46,30 +51,13 @@ fn Dosing.uncut_dose(self, sample: Reading, trim: Trim) -> Billionths {
   Billionths.units(max(demand + correction + trim.units, 0))
 }
 
-fn Dosing.ceiling(self) -> Billionths? { to_billionths(try @max_dose) }
+pub fn Dosing.level(self, sample: Reading, trim: Trim) -> Level {
+  claim (result is :under_ceiling) == @has_room_above(@formula(sample, trim))
+  claim (result is :over_ceiling) == not @allows(@formula(sample, trim))
 
-fn Dosing.cut(self, dose: Billionths) -> Billionths {
-  if @ceiling() is some(ceiling) { min(dose, ceiling) } else { dose }
-}
-
-// Returns the dose as it was before the cut, or none if the ceiling doesn't cut it.
-pub fn Dosing.dose_over_ceiling(self, sample: Reading, trim: Trim) -> Billionths? {
-  spec uncut = @formula(sample, trim)
-  claim (result is not none) == (@max_dose is some(most) and uncut > billionths_in(most))
-  claim if result is some(reported) { reported.units == uncut }
-
-  dose = @uncut_dose(sample, trim)
-  if @cut(dose) < dose { dose } else { none }
-}
-
-// Whether the ceiling leaves no room for a larger dose than this reading's.
-pub fn Dosing.is_at_ceiling(self, sample: Reading, trim: Trim) -> Bool {
-  @ceiling() is some(ceiling) and @uncut_dose(sample, trim) >= ceiling
-}
-
-// Whether this reading's dose is cut, and would be cut with no trim too.
-pub fn Dosing.is_cut_even_untrimmed(self, sample: Reading, trim: Trim) -> Bool {
-  @dose_over_ceiling(sample, trim) is not none and @dose_over_ceiling(sample, 0) is not none
+  most = @max_dose else return :under_ceiling
+  excess = @uncut_dose(sample, trim) - to_billionths(most)
+  if excess < 0 { :under_ceiling } else if excess == 0 { :at_ceiling } else { :over_ceiling }
 }
 
 pub fn Dosing.wanted_rate(self, sample: Reading, trim: Trim) -> Rate {
@@ -77,7 +65,8 @@ pub fn Dosing.wanted_rate(self, sample: Reading, trim: Trim) -> Rate {
   claim not @overfeeds(sample.flow_m3h, result)
   claim never panics
 
-  dose = @cut(@uncut_dose(sample, trim))
+  uncut = @uncut_dose(sample, trim)
+  dose = if @max_dose is some(most) { min(uncut, to_billionths(most)) } else { uncut }
 
   // A thousandth of a cubic meter is a liter.
   needed_hourly = i128(dose.units) * sample.flow_m3h.units

@@ -10,12 +10,14 @@ pub spec fn Dosing.formula(self, sample: Reading, trim: Billionths) -> Int {
   max(@ratio.units * sample.oxygen_ppb.units + 1000 * @gain.units * gap + trim.units, 0)
 }
 
-pub spec fn Dosing.has_room_above(self, billionths: Int) -> Bool {
-  if @max_dose is some(most) { billionths < billionths_in(most) } else { true }
+// Whether the ceiling lets this dose through uncut.
+pub spec fn Dosing.allows(self, billionths: Int) -> Bool {
+  if @max_dose is some(most) { billionths <= billionths_in(most) } else { true }
 }
 
-pub spec fn Dosing.is_over_ceiling(self, billionths: Int) -> Bool {
-  @max_dose is some(most) and billionths > billionths_in(most)
+// Whether it would let a larger one through too.
+pub spec fn Dosing.has_room_above(self, billionths: Int) -> Bool {
+  if @max_dose is some(most) { billionths < billionths_in(most) } else { true }
 }
 
 // Whether `rate` is what README's formula gives, to the nearest tenth, with a half rounded up.

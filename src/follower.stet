@@ -4,8 +4,8 @@ import io
 import logging
 import tasks
 import ./command_file { Command }
-import ./controller { Controller, Step }
-import ./dose { Trim }
+import ./controller { Controller, Step, UsedReading }
+import ./dose { Rate, Trim }
 import ./drop_folder
 import ./intake
 import ./pace { Pace }
@@ -201,20 +201,8 @@ fn log_staleness(was_stale: Bool, is_stale: Bool) {
 
 fn log_step(step: Step) {
   match step.cause {
-    :reading(sample, wanted) => logging.info("rate computed", [
-      ("reading", "{sample.taken_at}"),
-      ("oxygen_ppb", "{sample.oxygen_ppb}"),
-      ("residual_ppm", "{sample.residual_ppm}"),
-      ("flow_m3h", "{sample.flow_m3h}"),
-      ("wanted", "{wanted}"),
-      ("rate", "{step.to}"),
-      ("trim", "{step.trim}"),
-    ])
+    :reading(used) => log_rate_computed(used, step.to)
     :stale => logging.warn("moving to the safe rate", [("rate", "{step.to}")])
-  }
-
-  if step.dose_over_ceiling is some(uncut) {
-    logging.warn("dose is limited", [("dose", "{uncut}")])
   }
 
   if step.to != step.target {
@@ -226,7 +214,22 @@ fn log_step(step: Step) {
     logging.warn("step capped", fields)
   }
 
-  if step.has_moved_trim_to_limit {
-    logging.warn("trim is at its limit", [("trim", "{step.trim}")])
+  if step.cause is :reading(used) and used.has_moved_trim_to_limit {
+    logging.warn("trim is at its limit", [("trim", "{used.trim}")])
   }
+}
+
+fn log_rate_computed(used: UsedReading, rate: Rate) {
+  sample = used.sample
+  logging.info("rate computed", [
+    ("reading", "{sample.taken_at}"),
+    ("oxygen_ppb", "{sample.oxygen_ppb}"),
+    ("residual_ppm", "{sample.residual_ppm}"),
+    ("flow_m3h", "{sample.flow_m3h}"),
+    ("wanted", "{used.wanted}"),
+    ("rate", "{rate}"),
+    ("trim", "{used.trim}"),
+  ])
+
+  if used.dose_before_cut is some(uncut) { logging.warn("dose is limited", [("dose", "{uncut}")]) }
 }
