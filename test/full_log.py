@@ -1,9 +1,7 @@
 #!/usr/bin/env python3
 """Runs $PROGRAM with a log that can't be written for a while, as on a disk that's full."""
-import json, os, pathlib, resource, signal, subprocess, time
-
-OPTIONS = """--readings drop --pump pump --setpoint 30 --stroke-mg 10 --min-rate 5 --max-rate 120
-  --safe-rate 30 --max-step 10 --step-every 50ms""".split()
+import json, resource, signal
+from rig import Plant
 
 # The limit applies to every file, so the log starts out larger than those in the pump's folder.
 PADDING = " " * 200
@@ -15,32 +13,28 @@ def limit_file_size(size, process_id=0):
 
 def check_log(room):
     """The log fills up after `room` bytes, and gets more room once the pump has taken its steps."""
-    home = pathlib.Path(str(room))
-    for folder in ["drop", "pump"]:
-        (home / folder).mkdir(parents=True)
-    command = home / "pump/command.json"
-    command.write_text('{"strokes_per_minute":50}')
 
     def prepare():
         signal.signal(signal.SIGXFSZ, signal.SIG_IGN)
         limit_file_size(len(PADDING) + room)
 
-    (home / "log").write_text(PADDING)
-    with open(home / "log", "a") as log:
-        arguments = [os.environ["PROGRAM"], *OPTIONS]
-        program = subprocess.Popen(arguments, cwd=home, stderr=log, preexec_fn=prepare)
-    try:
-        deadline = time.monotonic() + 30
-        while json.loads(command.read_text())["strokes_per_minute"] != 30:
-            assert time.monotonic() < deadline, "the rate never reached 30"
-            time.sleep(0.02)
-        limit_file_size(resource.RLIM_INFINITY, program.pid)
-    finally:
-        program.terminate()
-        assert program.wait() == 0
+    with Plant(str(room)) as plant:
+        plant.leave_command(50)
+        plant.log.write_text(PADDING)
+        with open(plant.log, "a") as log:
+            plant.start(stderr=log, prepare=prepare, step_every="50ms")
+        plant.wait_for_rate(30)
+
+        # A development build logs a notice of its own if a signal comes between a step's two saves.
+        last_step = plant.pump / ".last-step.json"
+        is_saved = lambda: json.loads(last_step.read_text())["command"]["strokes_per_minute"] == 30
+        plant.wait_until(is_saved, "the last step's time was never saved")
+
+        limit_file_size(resource.RLIM_INFINITY, plant.program.pid)
+        assert plant.stop() == 0
 
     # The line that was cut off is written again, in full.
-    text = (home / "log").read_text().removeprefix(PADDING)
+    text = plant.log.read_text().removeprefix(PADDING)
     start = text.rfind("\n", 0, room) + 1
     assert text[room:].startswith("\n" + text[start:room]), (room, text)
 
