@@ -1,36 +1,20 @@
 #!/usr/bin/env python3
 """Starts $PROGRAM on a year of old readings, one a minute. While they're looked through, a reading
 that lands a second after a step has to make the next. Start it in an empty folder."""
-import datetime, json, os, pathlib, subprocess, time, zlib
+import pathlib, sys, time
 
-OPTIONS = """--readings drop --pump pump --setpoint 30 --ratio 10 --gain 0.1 --stroke-mg 10
-  --min-rate 5 --max-rate 120 --safe-rate 30 --max-step 200""".split()
+sys.path.append(str(pathlib.Path(__file__).resolve().parents[1] / "test"))
+from rig import Plant, date, reading
 
+with Plant() as plant:
+    old = reading(100, date(age=86400))
+    for i in range(525_600):
+        (plant.drop / f"old{i}").write_text(old)
 
-def reading(rate, age):
-    taken = datetime.datetime.now(datetime.timezone.utc) - datetime.timedelta(seconds=age)
-    body = f"time={taken.isoformat()}\noxygen_ppb={rate}\nresidual_ppm=30\nflow_m3h=60\n"
-    return f"{body}crc32={zlib.crc32(body.encode()):08x}\n"
-
-
-drop, command, log = map(pathlib.Path, ["drop", "pump/command.json", "log"])
-drop.mkdir()
-command.parent.mkdir()
-old = reading(100, 86400)
-for i in range(525_600):
-    (drop / f"old{i}").write_text(old)
-
-program = subprocess.Popen([os.environ["PROGRAM"], *OPTIONS], stderr=log.open("w"))
-try:
+    plant.start(gain=0.1, max_step=200)
     time.sleep(5)
     for rate in [40, 50, 60]:
         time.sleep(1)
-        assert "old readings skipped" not in log.read_text(), "the look was over too soon to tell"
-        (drop / f"new{rate}").write_text(reading(rate, 0))
-        dropped = time.monotonic()
-        while json.loads(command.read_text())["strokes_per_minute"] != rate:
-            assert time.monotonic() - dropped < 4.5, f"the reading for {rate} missed its step"
-            time.sleep(0.01)
-finally:
-    program.terminate()
-    program.wait()
+        assert not plant.has_logged("old readings skipped"), "the look was over too soon to tell"
+        plant.report(f"new{rate}", rate)
+        plant.wait_for_rate(rate, limit=4.5)
