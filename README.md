@@ -1,37 +1,89 @@
 # Scavenger Dose Follower
-Sets the stroke rate of a boiler's sodium sulfite pump. It watches the folder where analyzers drop
-their readings, works out a rate from the oxygen demand and the residual's gap, and writes it to a
-command file for the pump controller. It runs on Linux.
+This Linux program sets the speed of the pump that feeds sodium sulfite to a steam boiler.
+
+The water that's fed to a boiler still has a little oxygen dissolved in it, which corrodes the
+boiler's tubes. Sulfite reacts with that oxygen and removes it. Plants feed slightly more than the
+oxygen needs, and the sulfite that's left over in the boiler's water is called the *residual*. A low
+residual means that the tubes may be unprotected, while a high one wastes chemical and fouls the
+water. So operators choose a residual to aim for, which is the *setpoint*.
+
+Instruments called *analyzers* measure the oxygen, the residual and the flow of feedwater, and drop
+each *reading* into a folder as a small file. The program watches that folder, and works out the
+*dose*, which is how much sulfite each liter of feedwater needs. The pump delivers a fixed amount
+with each stroke, so the dose and the flow give a *rate* in strokes per minute. The program writes
+that rate to a *command* file, which the pump's own controller reads.
+
+The rate always stays within the pump's limits, and changes in steps that are no larger than a
+*cap*. Damaged and outdated files are skipped. If good readings stop coming, they're said to be
+*stale*, and the rate moves to a safe one that the operators have chosen.
 
 ## Running it
-Build it with `stet build`, which writes tmp/main. Then:
+Run this in a shell, from the top of the project. It builds the program, starts it on two new
+folders, plays the part of an analyzer, and shows the command after one step. It needs python3.
 
-    mkdir -p /tmp/boiler/drop /tmp/boiler/pump
-    tmp/main --readings /tmp/boiler/drop --pump /tmp/boiler/pump --setpoint 30 --stroke-mg 10 \
-      --min-rate 5 --max-rate 120 --safe-rate 30 --max-step 10
-
-In another terminal, play the analyzer:
+    stet build
+    plant=$(mktemp -d)
+    mkdir "$plant/drop" "$plant/pump"
+    tmp/main --readings "$plant/drop" --pump "$plant/pump" --setpoint 30 --stroke-mg 10 \
+      --min-rate 5 --max-rate 120 --safe-rate 30 --max-step 10 &
+    sleep 1
 
     printf 'time=%s\noxygen_ppb=12.5\nresidual_ppm=28\nflow_m3h=45\n' "$(date -u +%FT%TZ)" |
       python3 -c 'import sys, zlib; s = sys.stdin.read(); print(f"{s}crc32={zlib.crc32(s.encode()):08x}")' \
-      > /tmp/boiler/drop/first
-    sleep 6; cat /tmp/boiler/pump/command.json
+      > "$plant/drop/first"
+    sleep 6
+    cat "$plant/pump/command.json"
+    kill $!
 
-That reading calls for 82.4 strokes a minute, so the rate goes one capped step, from 30 to 40.
-`--help` lists the options. To change one, restart the program, which carries on from the same rate.
+The log says that the reading calls for 82.4 strokes a minute, and the command has a rate of 40.0.
+Here is why, with `--ratio` at its default of 7.88 and `--gain` at its default of 0.5:
 
-It logs each computed rate, capped step and skipped reading to standard error, as lines of JSON. A
-log that nobody reads, or whose disk is full, doesn't hold up the pump: after a megabyte, lines are
-counted and dropped. The log may be kept in the drop folder, where it's skipped like any stray file.
+1. The oxygen is 12.5 parts per billion (ppb), or 0.0125 mg/L. Removing it takes 7.88 times as much
+   sulfite, which is 0.0985 mg/L.
+2. The residual is 28 parts per million (ppm), which is 2 below the setpoint. Each of those adds 0.5
+   mg/L, so the dose is 1.0985 mg/L.
+3. The flow is 45 m³/h, or 750 liters a minute, so the pump has to deliver 824 mg a minute. At 10 mg
+   a stroke, that's 82.4 strokes.
+4. With no earlier command, the pump starts at the safe rate of 30. A reading gets one step, and the
+   cap is 10, so the rate goes to 40.
 
-It exits with 0 at SIGTERM, SIGINT or SIGHUP, 1 if it can't start or the pump is taken over, and 2
-for a wrong option. **While it isn't running, the command stays as it was,** so have a supervisor
-restart it.
+### The options
+| Option | Default | What it is |
+|-|-|-|
+| `--readings` | required | The drop folder, where analyzers put their readings |
+| `--pump` | required | The folder in which to write the command |
+| `--setpoint` | required | The residual to aim for, in ppm |
+| `--stroke-mg` | required | The mg of sulfite that one stroke delivers |
+| `--min-rate`, `--max-rate` | required | The pump's limits, in strokes per minute |
+| `--safe-rate` | required | The rate to move to when readings are stale |
+| `--max-step` | required | The cap, which is the largest change of rate in one step |
+| `--step-every` | 5s | The time between steps |
+| `--stale-after` | 5m | The stale timeout, which is how long the rate holds with no valid reading |
+| `--ratio` | 7.88 | The mg of sulfite to feed for each mg of oxygen |
+| `--gain` | 0.5 | The extra mg/L to feed for each ppm that the residual is low |
+| `--max-dose` | none | The ceiling on the dose, in mg/L |
 
-**The pump controller should raise its own alarm when the command's `received_at` is older than the
-stale timeout,** or stays absent for that long. That means that readings have stopped, the program
-is down or its disk has hung. The file's own age is a worse guide, since each start rewrites the
-command, and so a program that keeps restarting keeps it looking fresh.
+The trim has three more, which are given below, and `--help` has the ranges. To change an option,
+restart the program, which carries on from the same rate.
+
+### In a plant
+The program logs each computed rate, capped step and skipped reading to standard error, as lines of
+JSON. A log that nobody reads, or whose disk is full, doesn't hold up the pump: after a megabyte,
+lines are counted and dropped. The log may be kept in the drop folder, where it's skipped like any
+stray file.
+
+It exits with 0 at SIGTERM, SIGINT or SIGHUP, with 1 if it can't start or another copy takes over
+the pump, and with 2 for a wrong option. **While it isn't running, the command stays as it was,** so
+have a supervisor restart it.
+
+**The pump controller should raise an alarm of its own** in each of these cases:
+- The command's `received_at` is older than the stale timeout, or stays absent for that long. That
+  means that readings have stopped, the program is down or its disk has hung.
+- `received_at` is ahead of the clock. That means that the clock has been put back, and true
+  readings may now be skipped as older than the last one used. NOTES.md says how to recover.
+
+The file's own age is a worse guide, since each start rewrites the command, and so a program that
+keeps restarting keeps it looking fresh.
 
 ## The files
 A reading has these five lines, in this order, each ending in LF or CR LF. The time is RFC 3339.
@@ -62,6 +114,8 @@ The program also keeps .last-step.json there, with the time of its last step. Th
 can ignore it, and it's safe to delete.
 
 ## The rate
+A reading calls for the rate that this formula gives. The trim is 0 unless it's turned on.
+
     gap                = setpoint − residual_ppm
     dose, in mg/L      = ratio × oxygen_ppb / 1000 + gain × gap + trim, or 0 if that's less,
                          and then cut to max-dose if it's above that
@@ -89,11 +143,16 @@ that's waiting for its step, and is dated within `--stale-after` of this machine
 has the finer rules.
 
 ## The trim
-Blowdown and a weak solution lose sulfite, so the residual settles below its setpoint. The program
-can slowly learn the missing dose, which is the trim. It's off by default. To turn it on, add these
-options, as a starting point:
+A boiler loses sulfite in the water that's drained to keep it clean, which is called blowdown, and
+the pump's solution may be weaker than it should be. Either makes the residual settle below its
+setpoint. The program can slowly learn the missing dose, which is the *trim*. It's off by default.
+To turn it on, add these options, as a starting point:
 
-    --gain 0.1 --trim-limit 2
+    --gain 0.1 --trim-limit 2 --idle-flow 1
+
+**Set `--idle-flow` above what the flow meter reads when the boiler is at rest,** and below its
+lowest working flow. Otherwise an idle boiler teaches the trim. With the default of 0, twelve hours
+at 0.01 m³/h and a residual of 10 are enough to take the trim to its limit of 2.
 
 | Option | Range | Default | What it is |
 |-|-|-|-|
@@ -132,6 +191,8 @@ clears the trim.** Do that before going back to a build that has no trim, which 
 command.
 
 ## What's proved
+Stet's compiler proves each of these for every input, from the claims in the source.
+
 **The command**
 - Every command that's written is within the pump's minimum and maximum.
 - A run's first command is within the cap (`--max-step`) of the one that it finds in the file. If
@@ -192,23 +253,36 @@ every file gets read. They cover what this program writes, and not what anyone e
 command file, or what the pump does with it.
 
 ## What's only tested
-- That files are noticed and read, in time for the next step even while old ones are looked through,
-  and that an accepted reading is kept until its step.
-- That a wait lasts about `--step-every`, even amid bad files, with a file or a drop folder that
-  doesn't answer, with a slow listing, or with a log that nobody reads, and that the program runs
-  until it's signaled. So reaching the safe rate *on time* is only tested.
-- That restarts neither put off steps nor hurry them, and that a reading in a small folder at the
-  start comes before the safe rate.
-- The options' names and defaults, the command file's name, that a trim of 0 is left out of it, and
-  what's logged. That includes that a log in the drop folder stops growing.
-- That the command file stays whole, and its trim true to its reading, through crashes, power cuts
-  and disk faults, on a simulated machine. And that two copies don't both command the pump, even if
-  its folder is replaced.
-- That the trim brings the residual to its setpoint, in a simple model of a boiler with blowdown.
-- The whole program against a plain model, with restarts and power cuts.
+Tests check each of these on chosen and generated cases, but no proof covers them.
+
+- Files are noticed and read in time for the next step, even while old ones are looked through, and
+  an accepted reading is kept until its step.
+- A wait lasts about `--step-every`, even amid bad files, with a file or a drop folder that doesn't
+  answer, with a slow listing, or with a log that nobody reads. The program runs until it's
+  signaled. So reaching the safe rate *on time* is only tested.
+- Restarts neither put off steps nor hurry them, and a reading that's in a small folder at the start
+  comes before the safe rate.
+- The options have the names and defaults above. The command file has its name, and leaves out a
+  trim of 0.
+- The log says what happened, and one that's kept in the drop folder stops growing.
+- The command file stays whole, and its trim true to its reading, through crashes, power cuts and
+  disk faults on a simulated machine.
+- Two copies never both command the pump, even if its folder is replaced.
+- The trim brings the residual to its setpoint, in a simple model of a boiler with blowdown.
+- The whole program matches a plain model, through restarts and power cuts.
 
 The options' ranges, and the saved rate's, are checked when the program starts.
 
-The scripts in test/ run the built program with real files and signals, and need python3, flock
-and strace. Those in slow/ take minutes. Run each by hand in an empty folder, with `PROGRAM` set to
-the built program's path.
+## Working on it
+A change has to pass `stet prove --thorough`, and then `stet test --thorough --scripts`.
+
+In src/, main.stet starts the program, and follower.stet is its loop. A file goes from
+drop_folder.stet through intake.stet to controller.stet, which decides each step with dose.stet,
+trim.stet and pump.stet. skips.stet decides which skipped files warn, and pace.stet keeps the pace
+across restarts. The files that end in _spec.stet have the rules that the claims check the code
+against.
+
+The tests in src/end_to_end/ run the whole program on a simulated machine, with a file for each
+subject and their helpers in plant.tests. The scripts in test/ run the built program with real files
+and signals. They share test/rig.py, and need python3, flock and strace. Those in slow/ take
+minutes, so run each by hand in an empty folder, with `PROGRAM` set to the built program's path.
