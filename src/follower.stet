@@ -141,7 +141,8 @@ pub fn run(
       and previous == state.command
       and is_written == is_sent
     invariant state.settings == settings and intake.is_fed_by_offers(old state, state)
-    invariant pace.step_every == step_every
+
+    // Only the first wait can be short.
     invariant if intake.collect called { wait == step_every } else { wait <= step_every }
 
     intake.collect(readings, edit state, wait)

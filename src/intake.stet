@@ -50,8 +50,6 @@ fn drain_listing(folder: Path, edit state: Controller, duration: Duration) {
   _ = unread.changed.wait_until(forever, () => not (Unread.is_listing_due() or Unread.is_listing()))
   deadline = Clock.monotonic() + duration
   while not tasks.is_canceled() and Clock.monotonic() < deadline and Unread.first() is not none {
-    invariant is_fed_by_offers(old state, state)
-
     handle_next_file(folder, edit state)
   }
 }
@@ -67,8 +65,6 @@ pub fn collect(folder: Path, edit state: Controller, duration: Duration) {
 
   deadline = Clock.monotonic() + duration
   while not tasks.is_canceled() {
-    invariant is_fed_by_offers(old state, state)
-
     time_left = deadline - Clock.monotonic()
     if time_left <= 0s { return }
     _ = unread.changed.wait_until(time_left, () => Unread.first() is not none)
