@@ -5,8 +5,8 @@ import ../command_file { Command }
 import ../dose { Billionths }
 import ../samples
 import ./plant {
-  Flags, at_plant, calling_for, dose_warnings, drop, leave_command, rate_after, rate_and_trim,
-  report, saved_command, stale_command, start, times_logged, trimmed,
+  Flags, at_plant, calling_for, dose_warnings, drop, leave_command, parse_command, rate_after,
+  rate_and_trim, report, saved_command, saved_text, stale_command, start, times_logged, trimmed,
 }
 
 test "steps don't pile up while the command can't be written" with scenarios {
@@ -97,6 +97,17 @@ test "a write that fails again and again teaches the trim once" with scenarios {
   })
 }
 
+// Returns what was in the command file at each look, without repeats, which are slow to parse.
+fn commands_seen(looks: Size, apart: Duration) -> List<Text> {
+  var texts = List.filled_by(looks, _ => {
+    wait(apart)
+    saved_text()
+  })
+
+  texts.dedup()
+  texts
+}
+
 test "whatever fails, the pump sees whole commands, each within a cap of the last" with scenarios {
   at_plant(() => {
     main_host().start_service(Flags {}.line())
@@ -109,16 +120,17 @@ test "whatever fails, the pump sees whole commands, each within a cap of the las
     // It looks often while there are faults, so as to see each command. A simulated machine is back
     // from a power cut at once, with its uptime running on, so a step may closely follow one that
     // the cut undid.
-    (_, seen) = tasks.all(
+    (_, texts) = tasks.all(
       () => simulate(
         () => for i, file in files {
           drop("{i}", file)
           wait(5s)
         }
       ),
-      () => List.filled_by(2000, _ => rate_after(10ms)) + List.filled_by(380, _ => rate_after(1s)),
+      () => commands_seen(looks: 2000, apart: 10ms) + commands_seen(looks: 380, apart: 1s),
     )
 
+    seen = texts.map(text => parse_command(text).strokes_per_minute)
     for i in 1..seen.size { expect (seen[i] - seen[i - 1]).abs() <= 10 }
     expect seen.last() == 30
   })

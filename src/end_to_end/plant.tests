@@ -123,9 +123,11 @@ pub fn saved_text() -> Text {
   read_file("pump/command.json") else panic("there's no command")
 }
 
-pub fn saved_command() -> Command {
-  json.try_decode<Command>(saved_text()) else panic("the command is damaged")
+pub fn parse_command(text: Str) -> Command {
+  json.try_decode<Command>(text) else panic("the command is damaged")
 }
+
+pub fn saved_command() -> Command { parse_command(saved_text()) }
 
 pub fn rate() -> Rate { saved_command().strokes_per_minute }
 
